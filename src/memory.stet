@@ -1,0 +1,53 @@
+// The notices that one phone holds, and which of them it gives up when it's full.
+import ./geometry { Point }
+import ./notice { Notice, NoticeId, Second, Worth }
+
+pub type Capacity = Int where it >= 1
+
+pub type Memory { pub readonly capacity: Capacity, pub readonly notices: List<Notice> = [] }
+  claim @notices.size <= @capacity
+
+pub fn Memory.new(capacity: Capacity) -> Memory { Memory { capacity } }
+
+pub fn Memory.has(self, id: NoticeId) -> Bool { @notices.any(held => held.id == id) }
+
+// Whether a notice could be added without dropping one whose area the phone is in.
+pub fn Memory.has_room(self, position: Point) -> Bool {
+  @notices.size < @capacity or @notices.any(held => not held.area.contains(position))
+}
+
+pub fn Memory.drop_expired(edit self, now: Second) {
+  claim @notices == (old @notices).filter(held => now < held.expires)
+
+  @notices.retain(held => held.is_live(now))
+}
+
+// Adds a notice. A full phone first drops another, which is the one that's worth least unless there
+// is one whose area it has left.
+pub fn Memory.add(edit self, take notice: Notice, position: Point, worth: fn(Notice) -> Worth) {
+  claim @notices.has(old notice)
+  claim @notices.size == min(old @notices.size + 1, @capacity)
+  claim every held in @notices { held == old notice or (old @notices).has(held) }
+  claim every held in old @notices { @notices.has(held) or old @notices.size == @capacity }
+  claim drops_left_areas_first(old @notices, @notices, position)
+
+  if @notices.size == @capacity { @notices.remove(@first_to_drop(position, worth)) }
+  @notices.push(notice)
+}
+
+// A phone that had left the area of any of its notices still has all those whose areas it's in.
+pub spec fn drops_left_areas_first(before: [Notice], after: [Notice], position: Point) -> Bool {
+  if any held in before { not held.area.contains(position) } {
+    every held in before {
+      if held.area.contains(position) { after.has(held) }
+    }
+  }
+}
+
+// Among equals, the notice that expires soonest goes, since it has the least time to be of use.
+fn Memory.first_to_drop(self, position: Point, worth: fn(Notice) -> Worth) -> Size {
+  require not @notices.is_empty()
+
+  @notices.find_min_by(held => (held.area.contains(position), worth(held), held.expires))
+    else panic("the list isn't empty")
+}
