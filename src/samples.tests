@@ -1,5 +1,6 @@
 // Values for the other tests. They lie along one straight road, and are measured in meters.
-import ./geometry { Area, Point }
+import ./geometry { Area, Motion, Point }
+import ./neighbors { Beacon, PhoneId }
 import ./notice { Notice, NoticeId, Second }
 
 pub fn at(meters: Int) -> Point { Point { x: meters * 100, y: 0 } }
@@ -10,3 +11,16 @@ pub fn sample(id: Int, home: Int = 0, radius: Int = 100, expires: Second = 1000)
 }
 
 pub fn ids(notices: [Notice]) -> List<Int> { notices.map(held => Int(held.id)) }
+
+// The beacon of a phone that's at `meters`, and moves by `speed` meters a second.
+pub fn beacon_of(
+  id: Int,
+  meters: Int = 0,
+  speed: Int = 0,
+  held: List<Int> = [],
+  sent: Second = 0,
+) -> Frozen<Beacon> {
+  motion = Motion { position: at(meters), previous: at(meters - speed) }
+  known = Set.of(held.map(number => NoticeId(number)))
+  Frozen.of(Beacon { from: PhoneId(id), sent, motion, held: known, shown: known, has_room: true })
+}
