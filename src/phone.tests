@@ -1,0 +1,65 @@
+import ./samples { at, beacon_of, ids, sample }
+
+fn phone_with(notices: [Notice], capacity: Capacity = 9, id: Int = 0) -> Phone {
+  var phone = Phone.new(PhoneId(id), capacity, 0, at(0))
+  for held in notices { phone.post(held) }
+  phone
+}
+
+test "a notice is news once" {
+  var phone = phone_with([])
+  expect phone.receive(sample(1)) == :news
+  expect phone.receive(sample(1)) == :already_known
+  expect phone.memory.notices == [sample(1)]
+}
+
+test "a copy is refused if the phone has just left the area, or the notice has just expired" {
+  var phone = phone_with([])
+  phone.tick(at(101))
+  expect phone.receive(sample(1)) == :refused
+  expect phone.receive(sample(2, home: 100, expires: 1)) == :refused
+  expect phone.memory.notices.is_empty() and phone.beacon().shown.is_empty()
+}
+
+test "a second copy that claims a later expiry doesn't extend the first" {
+  var phone = phone_with([sample(1, expires: 2)])
+  _ = phone.receive(sample(1, expires: 900))
+  phone.tick(at(0))
+  phone.tick(at(0))
+  expect phone.memory.notices.is_empty()
+}
+
+test "an expired notice is forgotten altogether" {
+  var phone = phone_with([sample(1, expires: 1)])
+  phone.tick(at(0))
+  expect phone.beacon().held.is_empty() and phone.beacon().shown.is_empty()
+}
+
+test "a full phone gives up a notice whose area it has left, even for a common one" {
+  var phone = phone_with([sample(1), sample(2, radius: 5)], capacity: 2)
+  phone.tick(at(6))
+  for id in 1..9 { phone.hear(beacon_of(id, held: [3])) }
+  _ = phone.receive(sample(3))
+  expect ids(phone.memory.notices) == [1, 3]
+}
+
+test "a full phone keeps the scarcer notice, and tells its owner of both" (scarce: Bool) {
+  var phone = phone_with([sample(1)], capacity: 1)
+  phone.hear(beacon_of(5, held: [1, 2]))
+  phone.hear(beacon_of(6, held: [if scarce { 1 } else { 2 }]))
+  expect phone.receive(sample(2)) == :news
+  expect ids(phone.memory.notices) == [if scarce { 2 } else { 1 }]
+  expect phone.beacon().shown.size == 2 and not phone.beacon().has_room
+}
+
+test "a full phone keeps the notice whose area it will be in for longer" {
+  var phone = phone_with([sample(1, home: -80)], capacity: 1)
+  phone.tick(at(1))
+  _ = phone.receive(sample(2, home: 80))
+  _ = phone.receive(sample(3, home: 0))
+  expect ids(phone.memory.notices) == [2]
+}
+
+test "a full phone keeps what its owner posts, however short its life" {
+  expect ids(phone_with([sample(1), sample(2, expires: 1)], capacity: 1).memory.notices) == [2]
+}
