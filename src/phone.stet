@@ -1,5 +1,6 @@
 // The rules that each phone follows. A phone knows the time, its own position and what it hears on
 // the radio. It doesn't know the map, or where its owner is going.
+import splitmix
 import ./geometry { Motion, Point }
 import ./memory { Capacity, Memory, drops_left_areas_first }
 import ./neighbors { Beacon, Neighbors, PhoneId }
@@ -19,6 +20,9 @@ pub type Phone {
 // What became of a copy that reached a phone. If it's `news`, the owner is told, even if the phone
 // is too full to keep it.
 pub type Receipt = news | already_known | refused
+
+// A copy for one neighbor.
+pub data Handover { to: PhoneId, notice: Notice }
 
 pub fn Phone.new(id: PhoneId, capacity: Capacity, now: Second, position: Point) -> Phone {
   claim result.memory.notices.is_empty() and result.memory.capacity == capacity
@@ -55,6 +59,92 @@ pub fn Phone.hear(edit self, take beacon: Frozen<Beacon>) {
   claim @memory == old @memory
 
   @neighbors.hear(beacon, @now)
+}
+
+// Picks the one copy that there's time to send in this second.
+pub fn Phone.next_handover(self) -> Handover? {
+  claim if result is some(handover) {
+    @memory.notices.has(handover.notice)
+      and handover.notice.area.contains(@motion.position)
+      and @now < handover.notice.expires
+  }
+
+  @best_handover(@neighbors.in_contact(@now))
+}
+
+// The copy that's worth most, out of all that may be made.
+fn Phone.best_handover(self, contacts: [Frozen<Beacon>]) -> Handover? {
+  claim (result is none) == every held in @memory.notices {
+    every contact in contacts { not @could_give(held, contact) }
+  }
+
+  claim if result is some(chosen) {
+    @memory.notices.has(chosen.notice) and any receiver in contacts {
+      receiver.from == chosen.to
+        and @could_give(chosen.notice, receiver)
+        and @is_unbeaten(@worth_to(chosen.notice, receiver), contacts)
+    }
+  }
+
+  offers = @memory.notices.map(held => @best_offer(held, contacts))
+  index = try offers.find_max_by(offer => offer?.worth else -1)
+  Handover { to: (try offers[index]).to, notice: @memory.notices[index] }
+}
+
+data Offer { to: PhoneId, worth: Worth }
+
+// The best receiver for one notice.
+fn Phone.best_offer(self, notice: Notice, contacts: [Frozen<Beacon>]) -> Offer? {
+  claim (result is none) == every contact in contacts { not @could_give(notice, contact) }
+  claim if result is some(offer) {
+    any receiver in contacts {
+      receiver.from == offer.to
+        and @could_give(notice, receiver)
+        and offer.worth == @worth_to(notice, receiver)
+    }
+  }
+
+  claim if result is some(offer) {
+    every contact in contacts {
+      if @could_give(notice, contact) { @worth_to(notice, contact) <= offer.worth }
+    }
+  }
+
+  if not notice.may_be_copied(@motion.position, @now) { return none }
+  takers = contacts.filter(contact => {
+    contact.wants(notice.id) and notice.area.contains(contact.motion.position)
+  })
+
+  if takers.is_empty() { return none }
+
+  holders = @neighbors.holders(notice)
+  best = try takers.max_by(taker => (notice.worth(taker.motion, @now, holders), @lot(taker.from)))
+  Offer { to: best.from, worth: notice.worth(best.motion, @now, holders) }
+}
+
+// Breaks ties differently on each phone. Otherwise every holder in a standing crowd would pick the
+// same receiver, and the crowd would be told one person at a time.
+fn Phone.lot(self, receiver: PhoneId) -> u64 {
+  splitmix.mix(splitmix.mix(u64.wrap(Int(@id))) ^ u64.wrap(Int(receiver)))
+}
+
+spec fn Phone.could_give(self, notice: Notice, receiver: Beacon) -> Bool {
+  @now < notice.expires
+    and notice.area.contains(@motion.position)
+    and notice.area.contains(receiver.motion.position)
+    and receiver.wants(notice.id)
+}
+
+spec fn Phone.worth_to(self, notice: Notice, receiver: Beacon) -> Int {
+  notice.worth(receiver.motion, @now, @neighbors.holders(notice))
+}
+
+spec fn Phone.is_unbeaten(self, worth: Int, contacts: [Frozen<Beacon>]) -> Bool {
+  every held in @memory.notices {
+    every contact in contacts {
+      if @could_give(held, contact) { @worth_to(held, contact) <= worth }
+    }
+  }
 }
 
 // Takes in a notice that the owner wrote. It's always kept, since there's no other copy.

@@ -63,3 +63,49 @@ test "a full phone keeps the notice whose area it will be in for longer" {
 test "a full phone keeps what its owner posts, however short its life" {
   expect ids(phone_with([sample(1), sample(2, expires: 1)], capacity: 1).memory.notices) == [2]
 }
+
+test "of two receivers, the one who's arriving gets the copy before the one who's leaving" {
+  var phone = phone_with([sample(1)])
+  phone.hear(beacon_of(5, meters: 10, speed: 1))
+  phone.hear(beacon_of(6, meters: 10, speed: -1))
+  expect phone.next_handover() == Handover { to: PhoneId(6), notice: sample(1) }
+}
+
+test "of two notices, the scarcer is handed on first" {
+  common = each(1, 2)
+  var phone = phone_with([sample(1), sample(2)])
+  phone.hear(beacon_of(5, held: [common]))
+  phone.tick(at(0))
+  phone.hear(beacon_of(6))
+  expect phone.next_handover() == Handover { to: PhoneId(6), notice: sample(3 - common) }
+}
+
+test "nothing is sent to a phone that's outside, has a copy, or wasn't heard in this second" {
+  var phone = phone_with([sample(1)])
+  phone.hear(beacon_of(5))
+  phone.tick(at(0))
+  phone.hear(beacon_of(6, meters: 101, speed: -1))
+  phone.hear(beacon_of(7, held: [1]))
+  expect phone.next_handover() is none
+}
+
+test "a phone that has left the area hands nothing on until it's back" {
+  var phone = phone_with([sample(1)])
+  phone.tick(at(101))
+  phone.hear(beacon_of(5, meters: 99, sent: 1))
+  expect phone.next_handover() is none
+  phone.tick(at(100))
+  phone.hear(beacon_of(5, meters: 99, sent: 2))
+  expect phone.next_handover() == Handover { to: PhoneId(5), notice: sample(1) }
+}
+
+test "holders in a standing crowd don't all pick the same receiver" {
+  var picked = Set<PhoneId>()
+  for id in 0..20 {
+    var phone = phone_with([sample(1)], id: id)
+    for other in 20..40 { phone.hear(beacon_of(other)) }
+    picked.add(phone.next_handover()?.to else panic("someone wants it"))
+  }
+
+  expect picked.size >= 10
+}
