@@ -1,0 +1,80 @@
+// Walkers, and where each one is at any second.
+import ./geometry { Length, Point }
+import ./input { invalid }
+import ./notice { Second }
+import ./streets { StreetMap, wait_word }
+
+data Waypoint { time: Second, point: Point }
+
+// A walker goes in a straight line from each waypoint to the next, and their phone is on from the
+// first to the last.
+pub type Walk { pub readonly name: Text, waypoints: List<Waypoint> } where waypoints.size > 0
+
+pub fn Walk.start(self) -> Second { @waypoints[0].time }
+pub fn Walk.end(self) -> Second { @last().time }
+fn Walk.last(self) -> Waypoint { @waypoints[@waypoints.size - 1] }
+
+// None if the walk hasn't begun, or is over.
+pub fn Walk.position(self, now: Second) -> Point? {
+  if not @start() <= now <= @end() { return none }
+  next = @waypoints.partition_point(waypoint => waypoint.time < now)
+  to = @waypoints[next]
+  if to.time == now { return to.point }
+
+  from = @waypoints[next - 1]
+  (elapsed, span) = (now - from.time, to.time - from.time)
+  Point {
+    x: from.point.x + (to.point.x - from.point.x) * elapsed / span,
+    y: from.point.y + (to.point.y - from.point.y) * elapsed / span,
+  }
+}
+
+pub fn parse(text: Str, map: StreetMap) -> List<Walk> {
+  var walks = List<Walk>(), names = Set<Text>()
+  input.each_statement(text, words => {
+    ["walk", name, "at", start, "speed", speed, "route", origin, ..] =
+      words else fail invalid("expected `walk NAME at TIME speed SPEED route PLACE...`")
+    if names.has(name) { fail invalid("there's already a walker called {name}") }
+    names.add(name)
+
+    first = Waypoint { time: input.clock_time(start), point: map.point(origin) }
+    var walk = Walk { name, waypoints: [first] }
+    walk.follow(origin, words[8..], input.positive_length(speed), map)
+    walks.push(walk)
+  })
+
+  walks
+}
+
+fn Walk.follow(edit self, origin: Str, route: [Str], speed: Length, map: StreetMap) {
+  var place = origin, at = 0
+  while at < route.size {
+    if route[at] == wait_word {
+      pause = route.get(at + 1) else fail invalid("expected a length of time after {wait_word}")
+      @wait(input.whole_seconds(pause))
+      at += 2
+    } else {
+      @go(map.way(place, route[at]), speed)
+      place = route[at]
+      at += 1
+    }
+  }
+}
+
+fn Walk.wait(edit self, seconds: Second) {
+  waypoint = Waypoint { time: input.later(@end(), seconds), point: @last().point }
+  @waypoints.push(waypoint)
+}
+
+// Each place is reached on a whole second of its own, so that nobody passes one unseen. Times are
+// rounded from the start of the way, so that the rounding doesn't add up.
+fn Walk.go(edit self, way: [Point], speed: Length) {
+  departure = @end()
+  var covered = 0
+  for point in way {
+    if point == @last().point { continue }
+    covered += @last().point.distance(point)
+    time = max(input.later(departure, covered.ceil_div(speed)), input.later(@end(), 1))
+    @waypoints.push(Waypoint { time, point })
+  }
+}

@@ -1,0 +1,56 @@
+import ./input { InvalidLine }
+import ./samples { at }
+
+const town = """
+  place a 0 0
+  place b 10 0
+  place also_b 10 0
+  place near_b 10.1 0
+  place c 20 0
+  place north 20 10
+  place island 50 50
+  street a b also_b near_b c north
+  """
+
+fn walk_of(route: Str, speed: Str = "1") -> Walk {
+  parse("walk ann at 0:01 speed {speed} route {route}", streets.parse(town))[0]
+}
+
+test "a walker follows the streets, waits and goes on" {
+  walk = walk_of("a north wait 1m c")
+  expect walk.start() == 60 and walk.end() == 160
+  expect walk.position(59) is none and walk.position(161) is none
+  expect walk.position(60) == at(0) and walk.position(65) == at(5)
+  expect walk.position(84) == Point { x: 2000, y: 400 }
+  expect walk.position(each(90, 120, 150)) == Point { x: 2000, y: 1000 }
+  expect walk.position(160) == at(20)
+}
+
+test "a walker is seen at every place on the way, at any speed" {
+  walk = walk_of("a c", speed: each("0.3", "1.4", "7", "10000000"))
+  var seen = List<Point?>()
+  for now in walk.start()..=walk.end() { seen.push(walk.position(now)) }
+  expect seen.has(at(10)) and seen.has(Point { x: 1010, y: 0 }) and seen.has(at(20))
+}
+
+test "a walk with one place lasts a second" {
+  walk = walk_of(each("b", "b b", "b wait 0s", "b also_b"))
+  expect walk.end() == 60 and walk.position(60) == at(10)
+}
+
+test "a mistake in a walk is reported with its line" {
+  line = each(
+    "walk ann at 0:00 speed 1 route a",
+    "walk bo at 0:00 speed 1 route",
+    "walk bo at 0:00 speed 0 route a",
+    "walk bo at 0:00 speed 1 route wait 5s",
+    "walk bo at 0:00 speed 1 route a wait",
+    "walk bo at 0:00 speed 1 route a island",
+    "walk bo at 0:00 speed 1 route a wait 30y wait 30y",
+    "walk bo at 277777:46 speed 0.01 route a c",
+  )
+  expect parse("walk ann at 0:00 speed 1 route a\n{line}", streets.parse(town)) fails InvalidLine {
+    number: 2,
+    ..,
+  }
+}
