@@ -1,0 +1,104 @@
+import ./notice { Notice }
+import ./radio { Percent }
+import ./towns { on_the_road, random_town }
+
+// When each walker was told, and by whom.
+fn tellings(scenario: Scenario, conditions: Conditions, capacity: Capacity = 8) -> List<Text> {
+  var lines = List<Text>()
+  run(scenario, capacity, conditions, world => {
+    for telling in world.told {
+      (from, to) = (scenario.walks[Int(telling.from)], scenario.walks[Int(telling.to)])
+      lines.push("{world.now}: {from.name} to {to.name}")
+    }
+  })
+
+  lines
+}
+
+const moved = "notice moved by ann at 0:00 home museum radius 100 lifetime 1h says Moved"
+
+test "a notice passes from people leaving to people arriving" {
+  people = """
+    walk ann at 0:00:00 speed 1 route museum west
+    walk bo  at 0:00:00 speed 1 route cafe east
+    walk cy  at 0:00:00 speed 1 route east west
+    """
+  expect tellings(on_the_road(people, moved), Conditions { range: 1000 })
+    == ["20: ann to bo", "120: bo to cy"]
+  expect tellings(on_the_road(people, moved), Conditions { range: 1000, loss: 100 }).is_empty()
+}
+
+test "people who meet just outside the area pass nothing on" {
+  people = "walk ann at 0:00 speed 1 route museum west\nwalk bo at 0:00:01 speed 1 route west east"
+  expect tellings(on_the_road(people, moved), Conditions { range: 5000 }).is_empty()
+}
+
+test "a phone sends one copy a second, and the crowd passes it on" {
+  var people = "walk ann at 0:00 speed 1 route museum wait 1m\n"
+  for n in 0..60 {
+    people.add("walk w{n} at 0:00 speed 1 route museum wait 12s\n")
+  }
+
+  lines = tellings(on_the_road(people, moved), Conditions { range: 1000 })
+  expect lines.count(line => line.starts_with("0:")) == 1 and lines.size == 60
+}
+
+test "years with nobody on the streets take no time" {
+  people = "walk ann at 0:00 speed 1 route museum\nwalk bo at 200000:00 speed 1 route museum"
+  var seconds = List<Int>()
+  scenario = on_the_road(people, moved.replace("1h", "30y"))
+  run(scenario, 1, Conditions { range: 1 }, world => seconds.push(world.now))
+  expect seconds == [0, 1, 720_000_000, 720_000_001]
+}
+
+// This goes by the scenario, and not by what any phone believes.
+fn Scenario.is_inside(self, id: PhoneId, notice: NoticeId, now: Second) -> Bool {
+  area = @postings[Int(notice)].notice.area
+  point = @walks[Int(id)].position(now) else return false
+  (point.x - area.home.x).pow(2) + (point.y - area.home.y).pow(2) <= area.radius.pow(2)
+}
+
+type Small = Int where 0 <= it <= 3
+
+test "every phone keeps the rules, whatever the radio does" (
+  seed: Int,
+  loss: Percent,
+  max_delay: Small,
+  spare: Small,
+) {
+  scenario = random_town(seed)
+  var before = Map<PhoneId, List<Notice>>()
+  run(scenario, spare + 1, Conditions { range: 3000, loss, max_delay, seed }, world => {
+    now = world.now
+    for id, walk in scenario.walks {
+      expect world.phones.get(PhoneId(id))?.motion.position == walk.position(now)
+    }
+
+    for telling in world.told {
+      expect scenario.is_inside(telling.to, telling.notice, now)
+      expect now < scenario.postings[Int(telling.notice)].notice.expires
+      expect List
+        .filled_by(min(max_delay, now) + 1, ago => now - ago)
+        .any(sent => scenario.is_inside(telling.from, telling.notice, sent))
+    }
+
+    for id, phone in world.phones {
+      (had, has) = (before.get_or_insert(id, []), phone.memory.notices)
+      expect phone.now == now and has.size <= spare + 1
+      for held in has {
+        expect held == scenario.postings[Int(held.id)].notice and now < held.expires
+        expect has.count(other => other.id == held.id) == 1
+        expect had.has(held) or scenario.is_inside(id, held.id, now)
+      }
+
+      for dropped in had.filter(held => now < held.expires and not has.has(held)) {
+        expect has.size == spare + 1
+        if scenario.is_inside(id, dropped.id, now) {
+          expect has.all(held => scenario.is_inside(id, held.id, now))
+        }
+      }
+
+      before[id] = has
+    }
+  })
+}

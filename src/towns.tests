@@ -1,0 +1,46 @@
+// Scenarios for the tests that run a whole simulation.
+import random
+import ./input { clock_text }
+import ./postings
+import ./simulation { Scenario }
+import ./streets
+import ./walks
+
+fn scenario_of(map_text: Str, walks_text: Str, notices_text: Str) -> Scenario {
+  map = streets.parse(map_text)
+  people = walks.parse(walks_text, map)
+  Scenario { postings: postings.parse(notices_text, map, people), walks: people }
+}
+
+// One straight road, with the museum in the middle.
+pub fn on_the_road(walks_text: Str, notices_text: Str) -> Scenario {
+  road = """
+    place west -200 0
+    place cafe -50 0
+    place museum 0 0
+    place east 200 0
+    street west cafe museum east
+    """
+  scenario_of(road, walks_text, notices_text)
+}
+
+// Nine corners, 40 m apart, with walkers who wander among them and post overlapping notices.
+pub fn random_town(seed: Int) -> Scenario {
+  var rng = random.new(seed), map = "", people = "", notices = ""
+  for n in 0..9 { map.add("place p{n} {n % 3 * 40 - 40} {n / 3 * 40 - 40}\n") }
+  map.add("street p0 p1 p2 p5 p8 p7 p6 p3 p0\nstreet p1 p4 p7\nstreet p3 p4 p5\n")
+
+  for n in 0..rng.between(1, 12) {
+    (start, origin) = (clock_text(rng.below(120)), "p{rng.below(9)}")
+    people.add("walk w{n} at {start} speed {rng.between(2, 6)} route {origin}")
+    for _ in 0..rng.below(4) { people.add(" wait {rng.below(15)}s p{rng.below(9)}") }
+    people.add("\n")
+
+    for k in 0..rng.below(3) {
+      notices.add("notice n{n}_{k} by w{n} at {start} home {origin} radius {rng.between(1, 90)}")
+      notices.add(" lifetime {rng.between(1, 150)}s says News {n} {k}\n")
+    }
+  }
+
+  scenario_of(map, people, notices)
+}
