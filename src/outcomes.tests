@@ -1,0 +1,112 @@
+import ./radio { Percent }
+import ./towns { on_the_road, random_town }
+
+const moved = "notice moved by ann at 0:00:10 home museum radius 100 lifetime 5m says Moved"
+
+fn outcome_of(people: Str, notices: Str = moved, capacity: Capacity = 8) -> Outcome {
+  simulate(on_the_road(people, notices), capacity, Conditions { range: 1000 })[0]
+}
+
+fn lost(time: Second, holder: Int, cause: Cause) -> Presence {
+  :lost(Loss { time, holder: PhoneId(holder), cause })
+}
+
+test "a walker is in time unless they reached the home point first" {
+  outcome = outcome_of("""
+    walk ann    at 0:00 speed 1 route cafe wait 10m
+    walk early  at 0:01:45 speed 1 route west museum
+    walk late   at 0:00 speed 1 route east west
+    walk untold at 0:01 speed 1 route east museum east
+    walk passer at 0:01 speed 1 route west cafe west
+    walk far    at 0:00 speed 1 route east wait 10m
+    """)
+  expect outcome.visits.map((id, visit) => (Int(id), visit.verdict()))
+    == [(2, :too_late), (3, :untold), (4, :in_time), (1, :in_time)]
+  expect outcome.visits.get(PhoneId(2))
+    == Visit { entered: 100, reached_home: 200, told: Told { time: 240, by: PhoneId(0) } }
+}
+
+test "being told on the very second of arriving is in time" {
+  people = "walk ann at 0:00 speed 1 route museum wait 1m\nwalk bo at 0:00:20 speed 1 route museum"
+  visit = outcome_of(people).visits.values()[0]
+  expect visit.reached_home == 20 and visit.verdict() == :in_time
+}
+
+test "someone who was at the home point before the notice was posted isn't late" {
+  people =
+    "walk ann at 0:00 speed 1 route cafe museum\nwalk bo at 0:00 speed 1 route museum wait 1m"
+  expect outcome_of(people).visits.values()
+    == [Visit { entered: 10, told: Told { time: 40, by: PhoneId(0) } }]
+}
+
+test "a notice dies when its last holder leaves or stops, unless it expires first" {
+  (route, presence) = each(
+    ("museum east", lost(101, 0, :left_area)),
+    ("museum cafe", lost(51, 0, :walk_ended)),
+    ("museum wait 308s", lost(309, 0, :walk_ended)),
+    ("museum wait 309s", Presence.held_by(PhoneId(0))),
+  )
+  expect outcome_of("walk ann at 0:00 speed 1 route {route}") == Outcome { presence }
+}
+
+test "a notice that's carried back in was only missing for a while" {
+  expect outcome_of("walk ann at 0:00 speed 2 route museum east museum wait 5m")
+    == Outcome { presence: :held_by(PhoneId(0)), gap_seconds: 99 }
+}
+
+test "a notice dies when a full phone drops it, even in the second when it's posted" {
+  (time, second) = each(("0:00:10", 10), ("0:00:30", 30))
+  other = "notice other by ann at {time} home museum radius 9 lifetime 1m says Other"
+  people = "walk ann at 0:00 speed 1 route museum wait 1m"
+  expect outcome_of(people, "{moved}\n{other}", capacity: 1).presence == lost(second, 0, :dropped)
+}
+
+type Small = Int where 0 <= it <= 3
+
+// The run is recorded, and then each answer is looked up in the record and the walks.
+test "the outcomes match a record of the whole run" (
+  seed: Int,
+  loss: Percent,
+  max_delay: Small,
+  spare: Small,
+) {
+  scenario = random_town(seed)
+  conditions = Conditions { range: 3000, loss, max_delay, seed }
+  var held = Set<(Int, Int, Int)>(), first_shown = Map<(Int, Int), Int>()
+  simulation.run(scenario, spare + 1, conditions, world => {
+    for walker, phone in world.phones {
+      for notice in phone.memory.notices { held.add((Int(notice.id), Int(walker), world.now)) }
+      for id in phone.beacon().shown {
+        _ = first_shown.get_or_insert((Int(id), Int(walker)), world.now)
+      }
+    }
+  })
+
+  for id, outcome in simulate(scenario, spare + 1, conditions) {
+    posting = scenario.postings[id]
+    (area, expires) = (posting.notice.area, posting.notice.expires)
+    lifetime = List.filled_by(expires - posting.time, age => posting.time + age)
+    var present = Set<Int>()
+    for walker, walk in scenario.walks {
+      inside = lifetime.filter(now => walk.position(now) is some(point) and area.contains(point))
+      present.extend(inside.filter(now => held.has((id, walker, now))))
+
+      visit = outcome.visits.get(PhoneId(walker))
+      if walker == posting.poster {
+        expect visit is none
+        continue
+      }
+
+      arrivals = inside.filter(now => {
+        walk.position(now) == area.home and (now == 0 or walk.position(now - 1) != area.home)
+      })
+
+      expect visit?.entered == inside.first() and visit?.reached_home == arrivals.first()
+      expect visit?.told?.time == first_shown.get((id, walker))
+    }
+
+    end = (present.keys().max() else posting.time - 1) + 1
+    expect end == if outcome.presence is :lost(last) { last.time } else { expires }
+    expect outcome.gap_seconds == end - posting.time - present.size
+  }
+}
