@@ -16,7 +16,7 @@ pub fn each_statement(text: Str, handle: fn([Str]) fails Invalid) {
   }
 }
 
-type Meters = Decimal(2)
+pub type Meters = Decimal(2)
 
 fn centimeters(word: Str) -> Int? { Meters.read(word)?.units }
 
