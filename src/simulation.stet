@@ -84,6 +84,8 @@ fn World.post_notices(edit self, postings: [Posting]) {
   while @coming_postings.last() is some(index) and postings[index].time == @now {
     posting = postings[index]
     edit phone = @phones.get(PhoneId(posting.poster)) else panic("a poster is out walking")
+
+    // allow(slow-guard): It runs once for each notice, over one phone's memory.
     phone.post(posting.notice)
     @posted.push(posting.notice.id)
     _ = @coming_postings.pop()
