@@ -17,6 +17,7 @@ pub fn Memory.has_room(self, position: Point) -> Bool {
 }
 
 pub fn Memory.drop_expired(edit self, now: Second) {
+  claim @capacity == old @capacity
   claim @notices == (old @notices).filter(held => now < held.expires)
 
   @notices.retain(held => held.is_live(now))

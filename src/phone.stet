@@ -57,35 +57,28 @@ pub fn Phone.beacon(self) -> Beacon {
 
 pub fn Phone.hear(edit self, take beacon: Frozen<Beacon>) {
   claim @memory == old @memory
+  claim @now == old @now and @motion == old @motion
 
   @neighbors.hear(beacon, @now)
 }
 
-// Picks the one copy that there's time to send in this second.
+// Picks the one copy that there's time to send in this second: the one that's worth most, out of
+// all that may be made.
 pub fn Phone.next_handover(self) -> Handover? {
-  claim if result is some(handover) {
-    @memory.notices.has(handover.notice)
-      and handover.notice.area.contains(@motion.position)
-      and @now < handover.notice.expires
-  }
-
-  @best_handover(@neighbors.in_contact(@now))
-}
-
-// The copy that's worth most, out of all that may be made.
-fn Phone.best_handover(self, contacts: [Frozen<Beacon>]) -> Handover? {
+  spec receivers = @neighbors.in_contact(@now)
   claim (result is none) == every held in @memory.notices {
-    every contact in contacts { not @could_give(held, contact) }
+    every receiver in receivers { not @could_give(held, receiver) }
   }
 
   claim if result is some(chosen) {
-    @memory.notices.has(chosen.notice) and any receiver in contacts {
+    @memory.notices.has(chosen.notice) and any receiver in receivers {
       receiver.from == chosen.to
         and @could_give(chosen.notice, receiver)
-        and @is_unbeaten(@worth_to(chosen.notice, receiver), contacts)
+        and @is_unbeaten(@worth_to(chosen.notice, receiver), receivers)
     }
   }
 
+  contacts = @neighbors.in_contact(@now)
   offers = @memory.notices.map(held => @best_offer(held, contacts))
   index = try offers.find_max_by(offer => offer?.worth else -1)
   Handover { to: (try offers[index]).to, notice: @memory.notices[index] }
@@ -152,6 +145,7 @@ pub fn Phone.post(edit self, notice: Notice) {
   require notice.may_be_copied(@motion.position, @now), not @memory.has(notice.id)
   claim @memory.notices.has(notice)
   claim gained_at_most(old @memory, @memory, notice, @motion.position)
+  claim @now == old @now and @motion == old @motion
 
   @shown[notice.id] = notice.expires
   @keep(notice)
@@ -165,6 +159,7 @@ pub fn Phone.receive(edit self, notice: Notice) -> Receipt {
   claim if not is_allowed { identical(self, old self) }
   claim if is_allowed and (old @memory).has_room(@motion.position) { @memory.has(notice.id) }
   claim gained_at_most(old @memory, @memory, notice, @motion.position)
+  claim @now == old @now and @motion == old @motion
 
   if not notice.may_be_copied(@motion.position, @now) { return :refused }
 
