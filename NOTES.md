@@ -21,3 +21,23 @@
    long the receiver is likely to stay.
 6. The report is true: nobody is listed as told who wasn't, nobody who was in the area is left out,
    and a notice isn't said to have died while a phone in its area still had it.
+
+## Other rules
+- The edge of an area is inside it. A notice is live from the second when it's posted, and no longer
+  in the second when it expires.
+- A phone keeps a notice after leaving its area, until it expires or the room is needed.
+- A full phone always keeps what its owner posts, though a later copy can push that out.
+- A full phone isn't sent a notice that it has given up, until it has room again.
+- Among notices whose areas it has left, or that are worth the same, a phone drops the one that
+  expires soonest.
+- A nearby holder is a phone that was heard in the last 30 seconds, holding the notice in its area.
+- Range is judged when a message is sent, so a delayed one can arrive after the phones have parted.
+- A visitor is anyone but the poster who is in the area while the notice is live. Someone who's told
+  stays told, even if their phone drops the notice.
+- Someone who's already standing at the home point when a notice is posted hasn't arrived there, and
+  so isn't late. Someone whose walk begins there has.
+- Streets only meet at places that they share, and can be walked either way.
+- Lengths are exact to the centimeter, up to 10,000 km. Times are whole seconds, up to about 31
+  years, and the hours go on past 24. A walker takes at least a second to get from one place to the
+  next.
+- Names are single words, and no place can be called `wait`.
