@@ -78,7 +78,7 @@ Proved of every phone, by its own position and clock, whatever it hears:
 - It never holds an expired notice. What it sends is exactly a notice that it holds, and what it
   keeps is exactly what it was given, so handing a notice on never extends its lifetime.
 - It never holds more than its capacity, and drops a live notice only when it's full. If it has left
-  the area of any notice, it drops none whose area it's still in.
+  the area of any notice that it holds, it drops none whose area it's still in.
 - If there's a copy that it may send to a neighbor who wants it, it sends one, and no other is worth
   more. Working out who's in contact, who wants what, and a copy's worth is only tested.
 
