@@ -29,7 +29,7 @@
 - A full phone always keeps what its owner posts, though a later copy can push that out.
 - A full phone isn't sent a notice that it has given up, until it has room again.
 - Among notices whose areas it has left, or that are worth the same, a phone drops the one that
-  expires soonest.
+  expires soonest. But a new copy only takes the place of one whose area it's in by being worth more.
 - A nearby holder is a phone that was heard in the last 30 seconds, holding the notice in its area.
 - Range is judged when a message is sent, so a delayed one can arrive after the phones have parted.
 - A visitor is anyone but the poster who is in the area while the notice is live. Someone who's told

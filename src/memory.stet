@@ -13,6 +13,8 @@ pub fn Memory.has(self, id: NoticeId) -> Bool { @notices.any(held => held.id == 
 
 // Whether a notice could be added without dropping one whose area the phone is in.
 pub fn Memory.has_room(self, position: Point) -> Bool {
+  claim result == (@notices.count(held => held.area.contains(position)) < @capacity)
+
   @notices.size < @capacity or @notices.any(held => not held.area.contains(position))
 }
 

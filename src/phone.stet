@@ -145,6 +145,7 @@ pub fn Phone.post(edit self, notice: Notice) {
   require notice.may_be_copied(@motion.position, @now), not @memory.has(notice.id)
   claim @memory.notices.has(notice)
   claim gained_at_most(old @memory, @memory, notice, @motion.position)
+  claim (old self).gave_up_the_least(@memory)
   claim @now == old @now and @motion == old @motion
 
   @shown[notice.id] = notice.expires
@@ -157,8 +158,23 @@ pub fn Phone.receive(edit self, notice: Notice) -> Receipt {
   spec is_allowed = notice.area.contains(old @motion.position) and old @now < notice.expires
   claim (result is :refused) == not is_allowed
   claim if not is_allowed { identical(self, old self) }
+  claim if is_allowed and (old self).should_keep(notice) {
+    @memory.notices.has(notice)
+  } else {
+    @memory == old @memory
+  }
+
   claim if is_allowed and (old @memory).has_room(@motion.position) { @memory.has(notice.id) }
   claim gained_at_most(old @memory, @memory, notice, @motion.position)
+  claim (old self).gave_up_the_least(@memory)
+
+  // A copy never pushes out a notice that's as scarce, and whose area the phone will be in as long.
+  claim every held in old @memory.notices {
+    if (old self).is_needed_as_much(held, notice) { @memory.notices.has(held) }
+  } by {
+    need_adds_worth(old self, held, notice)
+  }
+
   claim @now == old @now and @motion == old @motion
 
   if not notice.may_be_copied(@motion.position, @now) { return :refused }
@@ -181,7 +197,52 @@ spec fn gained_at_most(before: Memory, after: Memory, notice: Notice, position: 
     and after.notices.size >= before.notices.size
 }
 
+// A copy is kept if it's not a second one, and there's room or it's worth more than one that's
+// held.
+spec fn Phone.should_keep(self, notice: Notice) -> Bool {
+  not @memory.has(notice.id)
+    and (@memory.has_room(@motion.position)
+      or any held in @memory.notices { @worth_to_self(held) < @worth_to_self(notice) })
+}
+
+// Whatever is missing from `after` was worth least of all that the phone held, and expired soonest
+// among equals.
+spec fn Phone.gave_up_the_least(self, after: Memory) -> Bool {
+  every gone in @memory.notices {
+    after.notices.has(gone) or every other in @memory.notices { @may_go_before(gone, other) }
+  }
+}
+
+spec fn Phone.may_go_before(self, gone: Notice, other: Notice) -> Bool {
+  if gone.area.contains(@motion.position) != other.area.contains(@motion.position) {
+    other.area.contains(@motion.position)
+  } else if @worth_to_self(gone) != @worth_to_self(other) {
+    @worth_to_self(gone) < @worth_to_self(other)
+  } else {
+    gone.expires <= other.expires
+  }
+}
+
+spec fn Phone.is_needed_as_much(self, held: Notice, offered: Notice) -> Bool {
+  @neighbors.holders(held) <= @neighbors.holders(offered)
+    and held.area.likely_stay(@motion) >= offered.area.likely_stay(@motion)
+    and held.expires >= offered.expires
+}
+
+proof fn need_adds_worth(phone: Phone, held: Notice, offered: Notice) {
+  claim if phone.is_needed_as_much(held, offered) {
+    phone.worth_to_self(held) >= phone.worth_to_self(offered)
+  }
+}
+
+// The claims have their own term for this, so that a slip in `worth_here` can't change them too.
+spec fn Phone.worth_to_self(self, notice: Notice) -> Int {
+  notice.worth(@motion, @now, @neighbors.holders(notice))
+}
+
 fn Phone.deserves_a_place(self, notice: Notice) -> Bool {
+  claim @memory.has(notice.id) or result == @should_keep(notice)
+
   if @memory.has_room(@motion.position) { return true }
   offered = @worth_here(notice)
   @memory.notices.any(held => @worth_here(held) < offered)

@@ -52,6 +52,28 @@ test "a full phone keeps the scarcer notice, and tells its owner of both" (scarc
   expect phone.beacon().shown.size == 2 and not phone.beacon().has_room
 }
 
+test "a full phone drops its commonest notice, for a copy or for its owner's post" {
+  (common, is_posted) = (each(1, 2, 3), each(false, true))
+  var phone = phone_with([sample(1), sample(2), sample(3)], capacity: 3)
+  phone.hear(beacon_of(5, held: [common]))
+  if is_posted { phone.post(sample(4)) } else { _ = phone.receive(sample(4)) }
+  expect ids(phone.memory.notices) == [1, 2, 3, 4].filter(id => id != common)
+}
+
+test "a copy only has to be worth more than a full phone's worst notice" {
+  var phone = phone_with([sample(1), sample(2)], capacity: 2)
+  phone.hear(beacon_of(5, held: [2, 3]))
+  phone.hear(beacon_of(6, held: [2]))
+  _ = phone.receive(sample(3))
+  expect ids(phone.memory.notices) == [1, 3]
+}
+
+test "a full phone doesn't swap a notice for one that's worth the same" {
+  var phone = phone_with([sample(1, expires: 900)], capacity: 1)
+  expect phone.receive(sample(2, expires: each(800, 900, 1000))) == :news
+  expect ids(phone.memory.notices) == [1]
+}
+
 test "a full phone keeps the notice whose area it will be in for longer" {
   var phone = phone_with([sample(1, home: -80)], capacity: 1)
   phone.tick(at(1))
