@@ -24,30 +24,75 @@ pub fn Beacon.wants(self, id: NoticeId) -> Bool {
   not @held.has(id) and (@has_room or not @shown.has(id))
 }
 
-type Heard { beacon: Frozen<Beacon>, at: Second }
+pub data Heard { beacon: Frozen<Beacon>, at: Second }
 
-pub type Neighbors { latest: Map<PhoneId, Heard> = Map() }
+pub type Neighbors { pub readonly latest: Map<PhoneId, Heard> = Map() }
+  // No phone is counted twice.
+  claim every id, heard in @latest { heard.beacon.from == id }
 
 pub fn Neighbors.new() -> Neighbors { Neighbors {} }
 
 // Beacons can arrive out of order, and one that has been overtaken is ignored.
 pub fn Neighbors.hear(edit self, take beacon: Frozen<Beacon>, now: Second) {
+  claim @took_in(old self, old beacon, now)
+
   from = beacon.from
   if @latest.get(from) is some(heard) and heard.beacon.sent >= beacon.sent { return }
   @latest[from] = Heard { beacon, at: now }
 }
 
+pub spec fn Neighbors.took_in(self, before: Neighbors, beacon: Beacon, now: Second) -> Bool {
+  is_overtaken = before.latest.get(beacon.from) is some(last) and last.beacon.sent >= beacon.sent
+  if is_overtaken { return identical(self, before) }
+
+  (@latest.get(beacon.from) is some(heard)
+      and heard.at == now
+      and identical(heard.beacon.value, beacon))
+    and every other: PhoneId {
+      other == beacon.from or identical(@latest.get(other), before.latest.get(other))
+    }
+}
+
 pub fn Neighbors.forget_old(edit self, now: Second) {
+  claim @kept_just_the_recent(old self, now)
+
   @latest.retain((_, heard) => now - heard.at <= remembered_for)
+}
+
+// The 30 seconds are from NOTES.md, so that the claim doesn't take its limit from the code.
+pub spec fn Neighbors.kept_just_the_recent(self, before: Neighbors, now: Second) -> Bool {
+  every id: PhoneId {
+    if before.latest.get(id) is some(heard) and heard.at >= now - 30 {
+      identical(@latest.get(id), before.latest.get(id))
+    } else {
+      not @latest.has(id)
+    }
+  }
 }
 
 // The phones that were heard in this second, and so are likely to be in range.
 pub fn Neighbors.in_contact(self, now: Second) -> List<Frozen<Beacon>> {
+  claim every _, heard in @latest {
+    if heard.at == now {
+      any contact in result { identical(contact, heard.beacon) }
+    }
+  }
+
+  claim every contact in result {
+    @latest.get(contact.from) is some(heard)
+      and heard.at == now
+      and identical(contact, heard.beacon)
+  }
+
   @latest.filter_map((_, heard) => if heard.at == now { heard.beacon } else { none })
 }
 
 // How many neighbors hold the notice inside its area. The fewer there are, the scarcer it is.
 pub fn Neighbors.holders(self, notice: Notice) -> Size {
+  claim result == @latest.values().count(heard => {
+    heard.beacon.held.has(notice.id) and notice.area.contains(heard.beacon.motion.position)
+  })
+
   @latest.count((_, heard) => {
     heard.beacon.held.has(notice.id) and notice.area.contains(heard.beacon.motion.position)
   })

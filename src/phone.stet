@@ -12,10 +12,13 @@ pub type Phone {
   pub readonly motion: Motion,
   pub readonly memory: Memory,
   shown: Map<NoticeId, Second> = Map(),  // what the owner has been told of, and when that expires
-  neighbors: Neighbors = Neighbors.new(),
+  pub readonly neighbors: Neighbors = Neighbors.new(),
 }
   // No notice outlives its lifetime.
   claim every held in @memory.notices { @now < held.expires }
+
+  // Nobody who was last heard more than 30 seconds ago counts as nearby.
+  claim every _, heard in @neighbors.latest { @now - 30 <= heard.at <= @now }
 
 // What became of a copy that reached a phone. If it's `news`, the owner is told, even if the phone
 // is too full to keep it.
@@ -34,6 +37,7 @@ pub fn Phone.new(id: PhoneId, capacity: Capacity, now: Second, position: Point) 
 pub fn Phone.tick(edit self, position: Point) {
   claim @now == old @now + 1 and @motion.position == position
   claim @memory.notices == (old @memory.notices).filter(held => @now < held.expires)
+  claim @neighbors.kept_just_the_recent(old @neighbors, @now)
 
   @now += 1
   @motion = Motion { position, previous: @motion.position }
@@ -56,6 +60,7 @@ pub fn Phone.beacon(self) -> Beacon {
 }
 
 pub fn Phone.hear(edit self, take beacon: Frozen<Beacon>) {
+  claim @neighbors.took_in(old @neighbors, old beacon, @now)
   claim @memory == old @memory
   claim @now == old @now and @motion == old @motion
 

@@ -102,6 +102,15 @@ test "of two notices, the scarcer is handed on first" {
   expect phone.next_handover() == Handover { to: PhoneId(6), notice: sample(3 - common) }
 }
 
+test "a holder makes a notice less scarce for half a minute after it was heard" {
+  (seconds, kept) = each((30, 2), (31, 1))
+  var phone = phone_with([sample(1)], capacity: 1)
+  phone.hear(beacon_of(5, held: [1]))
+  for _ in 0..seconds { phone.tick(at(0)) }
+  _ = phone.receive(sample(2))
+  expect ids(phone.memory.notices) == [kept]
+}
+
 test "nothing is sent to a phone that's outside, has a copy, or wasn't heard in this second" {
   var phone = phone_with([sample(1)])
   phone.hear(beacon_of(5))
