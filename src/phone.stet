@@ -11,11 +11,15 @@ pub type Phone {
   pub readonly now: Second,
   pub readonly motion: Motion,
   pub readonly memory: Memory,
-  shown: Map<NoticeId, Second> = Map(),  // what the owner has been told of, and when that expires
+  // What the owner has been told of, and when that expires.
+  pub readonly shown: Map<NoticeId, Second> = Map(),
   pub readonly neighbors: Neighbors = Neighbors.new(),
 }
   // No notice outlives its lifetime.
   claim every held in @memory.notices { @now < held.expires }
+
+  // No notice takes up two places.
+  claim every held in @memory.notices { @memory.notices.count(other => other.id == held.id) == 1 }
 
   // Nobody who was last heard more than 30 seconds ago counts as nearby.
   claim every _, heard in @neighbors.latest { @now - 30 <= heard.at <= @now }
@@ -29,6 +33,9 @@ pub data Handover { to: PhoneId, notice: Notice }
 
 pub fn Phone.new(id: PhoneId, capacity: Capacity, now: Second, position: Point) -> Phone {
   claim result.memory.notices.is_empty() and result.memory.capacity == capacity
+  claim result.shown.is_empty() and result.neighbors.latest.is_empty()
+  claim result.id == id and result.now == now
+  claim result.motion.position == position and result.motion.previous == position
 
   Phone { id, now, motion: Motion.standing(position), memory: Memory.new(capacity) }
 }
@@ -36,8 +43,14 @@ pub fn Phone.new(id: PhoneId, capacity: Capacity, now: Second, position: Point) 
 // Begins the next second, at a new position.
 pub fn Phone.tick(edit self, position: Point) {
   claim @now == old @now + 1 and @motion.position == position
+  claim @motion.previous == old @motion.position
+  claim @id == old @id and @memory.capacity == old @memory.capacity
   claim @memory.notices == (old @memory.notices).filter(held => @now < held.expires)
   claim @neighbors.kept_just_the_recent(old @neighbors, @now)
+  claim every id: NoticeId {
+    @shown.get(id)
+      == if (old @shown).get(id) is some(expires) and @now < expires { expires } else { none }
+  }
 
   @now += 1
   @motion = Motion { position, previous: @motion.position }
@@ -47,7 +60,19 @@ pub fn Phone.tick(edit self, position: Point) {
 }
 
 pub fn Phone.beacon(self) -> Beacon {
-  claim result.from == @id and result.motion == @motion
+  claim result.from == @id and result.motion == @motion and result.sent == @now
+  claim every id: NoticeId {
+    result.held.has(id) == any held in @memory.notices { held.id == id }
+  }
+
+  claim every id: NoticeId { result.shown.has(id) == @shown.has(id) }
+  claim result.has_room == @memory.has_room(@motion.position)
+
+  // It asks for all that it lacks, except that a full phone only asks for news.
+  claim every id: NoticeId {
+    result.wants(id)
+      == (not @memory.has(id) and (@memory.has_room(@motion.position) or not @shown.has(id)))
+  }
 
   Beacon {
     from: @id,
@@ -61,8 +86,7 @@ pub fn Phone.beacon(self) -> Beacon {
 
 pub fn Phone.hear(edit self, take beacon: Frozen<Beacon>) {
   claim @neighbors.took_in(old @neighbors, old beacon, @now)
-  claim @memory == old @memory
-  claim @now == old @now and @motion == old @motion
+  claim identical(self, Phone { ..old self, neighbors: @neighbors })
 
   @neighbors.hear(beacon, @now)
 }
@@ -151,7 +175,8 @@ pub fn Phone.post(edit self, notice: Notice) {
   claim @memory.notices.has(notice)
   claim gained_at_most(old @memory, @memory, notice, @motion.position)
   claim (old self).gave_up_the_least(@memory)
-  claim @now == old @now and @motion == old @motion
+  claim @showed_just(old @shown, notice)
+  claim identical(self, Phone { ..old self, memory: @memory, shown: @shown })
 
   @shown[notice.id] = notice.expires
   @keep(notice)
@@ -180,7 +205,9 @@ pub fn Phone.receive(edit self, notice: Notice) -> Receipt {
     need_adds_worth(old self, held, notice)
   }
 
-  claim @now == old @now and @motion == old @motion
+  claim (result is :news) == (is_allowed and not (old @shown).has(notice.id))
+  claim if is_allowed { @showed_just(old @shown, notice) }
+  claim identical(self, Phone { ..old self, memory: @memory, shown: @shown })
 
   if not notice.may_be_copied(@motion.position, @now) { return :refused }
 
@@ -188,6 +215,12 @@ pub fn Phone.receive(edit self, notice: Notice) -> Receipt {
   @shown[notice.id] = notice.expires
   if not @memory.has(notice.id) and @deserves_a_place(notice) { @keep(notice) }
   if is_news { :news } else { :already_known }
+}
+
+spec fn Phone.showed_just(self, before: Map<NoticeId, Second>, notice: Notice) -> Bool {
+  every id: NoticeId {
+    @shown.get(id) == if id == notice.id { notice.expires } else { before.get(id) }
+  }
 }
 
 // Nothing is new but this very notice, with its own area and expiry. Nothing is lost unless the
@@ -259,6 +292,7 @@ fn Phone.worth_here(self, notice: Notice) -> Worth {
 
 fn Phone.keep(edit self, notice: Notice) {
   require @now < notice.expires
+  proved require not @memory.has(notice.id)
 
   @memory.add(notice, @motion.position, held => held.worth(@motion, @now, @neighbors.holders(held)))
 }

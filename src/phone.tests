@@ -120,6 +120,22 @@ test "nothing is sent to a phone that's outside, has a copy, or wasn't heard in 
   expect phone.next_handover() is none
 }
 
+test "a phone is handed back a notice that it gave up, once it has room and not before" {
+  // The notice that pushed the first one out either expires, or has its area left.
+  (other, then) = each((sample(2, expires: 1), 0), (sample(2, radius: 5), 6))
+  var giver = phone_with([sample(1)])
+  var phone = phone_with([sample(1), other], capacity: 1, id: 5)
+  giver.hear(Frozen.of(phone.beacon()))
+  expect giver.next_handover() is none
+
+  giver.tick(at(0))
+  phone.tick(at(then))
+  giver.hear(Frozen.of(phone.beacon()))
+  expect giver.next_handover() == Handover { to: PhoneId(5), notice: sample(1) }
+  expect phone.receive(sample(1)) == :already_known
+  expect phone.memory.notices == [sample(1)]
+}
+
 test "a phone that has left the area hands nothing on until it's back" {
   var phone = phone_with([sample(1)])
   phone.tick(at(101))
