@@ -42,6 +42,11 @@ pub fn Motion.standing(position: Point) -> Motion { Motion { position, previous:
 // heading.
 pub fn Area.likely_stay(self, motion: Motion) -> Stay {
   claim (result > 0) == @contains(motion.position)
+  claim every second in 0..result { @is_inside_after(motion, second) } by {
+    stays_inside(self, motion, second, result - 1)
+  }
+
+  claim result <= 600 and (result == 600 or not @is_inside_after(motion, result))
 
   if not @contains(motion.position) { return 0 }
 
@@ -49,6 +54,8 @@ pub fn Area.likely_stay(self, motion: Motion) -> Stay {
   var inside = 0, outside = horizon
   while outside - inside > 1 {
     invariant 0 <= inside < outside <= horizon
+    invariant @is_inside_after(motion, inside)
+    invariant outside == horizon or not @is_inside_after(motion, outside)
 
     middle = (inside + outside) / 2
     if @contains_after(motion, middle) { inside = middle } else { outside = middle }
@@ -57,8 +64,54 @@ pub fn Area.likely_stay(self, motion: Motion) -> Stay {
   outside
 }
 
+spec fn Area.is_inside_after(self, motion: Motion, seconds: Int) -> Bool {
+  (here, before) = (motion.position, motion.previous)
+  east = here.x - @home.x + (here.x - before.x) * seconds
+  north = here.y - @home.y + (here.y - before.y) * seconds
+  is_within(east, north, @radius)
+}
+
+// Someone on a straight line who's inside now and at a later second is inside all the way.
+proof fn stays_inside(area: Area, motion: Motion, second: Int, last: Int) {
+  require 0 <= second <= last, area.is_inside_after(motion, 0), area.is_inside_after(motion, last)
+
+  claim area.is_inside_after(motion, second)
+
+  (here, before) = (motion.position, motion.previous)
+  (x, y) = (here.x - area.home.x, here.y - area.home.y)
+  (east, north) = (here.x - before.x, here.y - before.y)
+
+  // The squared distance from home is a parabola in time, so it's greatest at one end.
+  (a, b, c) = (east * east + north * north, 2 * (x * east + y * north), x * x + y * y)
+  prove every t: Int {
+    area.is_inside_after(motion, t) == (parabola(a, b, c, t) <= area.radius * area.radius)
+  }
+
+  parabola_peaks_at_an_end(a, b, c, second, last)
+}
+
+spec fn parabola(a: Int, b: Int, c: Int, t: Int) -> Int { a * t * t + b * t + c }
+
+proof fn parabola_peaks_at_an_end(a: Int, b: Int, c: Int, t: Int, last: Int) {
+  require a >= 0, 0 <= t <= last
+
+  claim parabola(a, b, c, t) <= max(parabola(a, b, c, 0), parabola(a, b, c, last))
+
+  prove parabola(a, b, c, t) - parabola(a, b, c, 0) == t * (a * t + b)
+  prove parabola(a, b, c, last) - parabola(a, b, c, t) == (last - t) * (a * t + b + a * last)
+  prove a * last >= 0
+
+  if a * t + b <= 0 {
+    prove t * (a * t + b) <= 0
+  } else {
+    prove (last - t) * (a * t + b + a * last) >= 0
+  }
+}
+
 // The predicted point may be off the map, so it isn't made into a Point.
 fn Area.contains_after(self, motion: Motion, seconds: Stay) -> Bool {
+  claim result == @is_inside_after(motion, seconds)
+
   east = i128(motion.position.x - @home.x + (motion.position.x - motion.previous.x) * seconds)
   north = i128(motion.position.y - @home.y + (motion.position.y - motion.previous.y) * seconds)
   east * east + north * north <= i128(@radius * @radius)

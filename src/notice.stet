@@ -22,6 +22,9 @@ pub fn Notice.may_be_copied(self, position: Point, now: Second) -> Bool {
 // What one more copy is worth to the notice: the seconds that it's likely to spend on a phone in
 // the area, shared with the other phones nearby that hold one.
 pub fn Notice.worth(self, motion: Motion, now: Second, holders: Size) -> Worth {
+  spec seconds = min(@area.likely_stay(motion), max(@expires - now, 0))
+  claim result == seconds * 1_000_000 / (holders + 1)
+
   share(@useful_stay(motion, now), holders)
 }
 
