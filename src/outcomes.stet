@@ -1,4 +1,5 @@
 // Watches a simulation from above, to learn who was told in time and when each notice died out.
+import ./geometry { Area }
 import ./memory { Capacity }
 import ./neighbors { PhoneId }
 import ./notice { Notice, NoticeId, Second }
@@ -17,6 +18,10 @@ pub table Verdict | text: Str {
 }
 
 pub fn Visit.verdict(self) -> Verdict {
+  claim (result is :untold) == (@told is none)
+  claim (result is :too_late)
+    == (@told is some(telling) and @reached_home is some(arrival) and telling.time > arrival)
+
   told = @told else return :untold
   if @reached_home is some(reached) and reached < told.time { :too_late } else { :in_time }
 }
@@ -54,6 +59,41 @@ pub fn simulate(scenario: Scenario, capacity: Capacity, conditions: Conditions) 
 }
 
 fn Outcome.observe(edit self, id: NoticeId, scenario: Scenario, world: World) {
+  spec watched = scenario.postings[Int(id)]
+
+  // A notice is missing exactly when no phone in its area has it.
+  claim match @presence {
+    :held_by(named) => world.phones.get(named) is some(its) and holds(its, id, watched.notice.area)
+    :lost(_) => every _, each in world.phones { not holds(each, id, watched.notice.area) }
+  }
+
+  // A loss is dated when it's first seen, and is put down to the holder of the second before.
+  claim if @presence is :lost(latest) {
+    match old @presence {
+      :held_by(named) => latest == Loss {
+        time: world.now,
+        holder: named,
+        cause: cause_of_loss(world.phones.get(named), watched.notice),
+      }
+      :lost(earlier) => latest == earlier
+    }
+  }
+
+  // The visitors are those who were before, and all in the area now but the poster.
+  claim every person: PhoneId {
+    @visits.has(person)
+      == ((old @visits).has(person)
+        or (Int(person) != watched.poster
+          and world.phones.get(person) is some(its)
+          and watched.notice.area.contains(its.motion.position)))
+  }
+
+  // Being in the area doesn't count as being told.
+  claim every person, entry in @visits { entry.told == (old @visits).get(person)?.told }
+  claim every person, entry in @visits {
+    entry.entered == ((old @visits).get(person)?.entered else world.now)
+  }
+
   posting = scenario.postings[Int(id)]
   area = posting.notice.area
   var holder: PhoneId? = none
@@ -81,7 +121,17 @@ fn Outcome.observe(edit self, id: NoticeId, scenario: Scenario, world: World) {
   }
 }
 
+spec fn holds(phone: Phone, id: NoticeId, area: Area) -> Bool {
+  area.contains(phone.motion.position) and any held in phone.memory.notices { held.id == id }
+}
+
 fn cause_of_loss(last_holder: read Phone?, notice: Notice) -> Cause {
+  claim (result is :walk_ended) == (last_holder is none)
+
+  // A phone that has left is said to have carried the copy out, even if it then dropped it.
+  claim (result is :left_area)
+    == (last_holder is some(holder) and not notice.area.contains(holder.motion.position))
+
   phone = last_holder else return :walk_ended
   if notice.area.contains(phone.motion.position) { :dropped } else { :left_area }
 }

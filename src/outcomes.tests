@@ -61,6 +61,21 @@ test "a notice dies when a full phone drops it, even in the second when it's pos
   expect outcome_of(people, "{moved}\n{other}", capacity: 1).presence == lost(second, 0, :dropped)
 }
 
+test "a last copy that's dropped in the second when it leaves the area was carried out" {
+  other = "notice other by ann at 0:01:41 home east radius 100 lifetime 1m says Other"
+  people = "walk ann at 0:00 speed 1 route museum east"
+  expect outcome_of(people, "{moved}\n{other}", capacity: 1).presence == lost(101, 0, :left_area)
+}
+
+test "the loss is put down to the last holder, and not to the poster or the latest one told" {
+  people = """
+    walk ann at 0:00 speed 1 route museum wait 20s
+    walk bo  at 0:00 speed 1 route museum wait 40s east
+    walk cy  at 0:00:30 speed 1 route museum cafe
+    """
+  expect outcome_of(people).presence == lost(141, 1, :left_area)
+}
+
 type Small = Int where 0 <= it <= 3
 
 // The run is recorded, and then each answer is looked up in the record and the walks.
