@@ -1,5 +1,6 @@
+import ./postings { Posting }
 import ./radio { Percent }
-import ./towns { on_the_road, random_town }
+import ./towns { are_within, on_the_road, random_town }
 
 const moved = "notice moved by ann at 0:00:10 home museum radius 100 lifetime 5m says Moved"
 
@@ -78,6 +79,31 @@ test "the loss is put down to the last holder, and not to the poster or the late
 
 type Small = Int where 0 <= it <= 3
 
+const range = 3000
+
+// What the phones had at the end of each second.
+data Record {
+  held: Set<(Int, Int, Int)> = Set(),         // a notice, a walker and a second
+  full: Set<(Int, Int)> = Set(),              // a walker and a second
+  first_shown: Map<(Int, Int), Int> = Map(),  // by notice and walker
+}
+
+fn record_of(scenario: Scenario, capacity: Capacity, conditions: Conditions) -> Record {
+  var record = Record {}
+  simulation.run(scenario, capacity, conditions, world => {
+    for walker, phone in world.phones {
+      notices = phone.memory.notices
+      for notice in notices { record.held.add((Int(notice.id), Int(walker), world.now)) }
+      if notices.size == capacity { record.full.add((Int(walker), world.now)) }
+      for id in phone.beacon().shown {
+        _ = record.first_shown.get_or_insert((Int(id), Int(walker)), world.now)
+      }
+    }
+  })
+
+  record
+}
+
 // The run is recorded, and then each answer is looked up in the record and the walks.
 test "the outcomes match a record of the whole run" (
   seed: Int,
@@ -86,17 +112,8 @@ test "the outcomes match a record of the whole run" (
   spare: Small,
 ) {
   scenario = random_town(seed)
-  conditions = Conditions { range: 3000, loss, max_delay, seed }
-  var held = Set<(Int, Int, Int)>(), first_shown = Map<(Int, Int), Int>()
-  simulation.run(scenario, spare + 1, conditions, world => {
-    for walker, phone in world.phones {
-      for notice in phone.memory.notices { held.add((Int(notice.id), Int(walker), world.now)) }
-      for id in phone.beacon().shown {
-        _ = first_shown.get_or_insert((Int(id), Int(walker)), world.now)
-      }
-    }
-  })
-
+  conditions = Conditions { range, loss, max_delay, seed }
+  record = record_of(scenario, spare + 1, conditions)
   for id, outcome in simulate(scenario, spare + 1, conditions) {
     posting = scenario.postings[id]
     (area, expires) = (posting.notice.area, posting.notice.expires)
@@ -104,7 +121,7 @@ test "the outcomes match a record of the whole run" (
     var present = Set<Int>()
     for walker, walk in scenario.walks {
       inside = lifetime.filter(now => walk.position(now) is some(point) and area.contains(point))
-      present.extend(inside.filter(now => held.has((id, walker, now))))
+      present.extend(inside.filter(now => record.held.has((id, walker, now))))
 
       visit = outcome.visits.get(PhoneId(walker))
       if walker == posting.poster {
@@ -117,11 +134,99 @@ test "the outcomes match a record of the whole run" (
       })
 
       expect visit?.entered == inside.first() and visit?.reached_home == arrivals.first()
-      expect visit?.told?.time == first_shown.get((id, walker))
+      expect visit?.told?.time == record.first_shown.get((id, walker))
     }
 
     end = (present.keys().max() else posting.time - 1) + 1
     expect end == if outcome.presence is :lost(last) { last.time } else { expires }
     expect outcome.gap_seconds == end - posting.time - present.size
   }
+}
+
+// Whether the walker had the notice at the point in that second when copies are sent.
+fn Record.could_send(self, posting: Posting, giver: Int, sent: Int, has_delays: Bool) -> Bool {
+  id = Int(posting.notice.id)
+  if @held.has((id, giver, sent - 1)) { return true }
+  if giver == posting.poster and sent == posting.time { return true }
+
+  // A late copy arrives before the sending, and a full phone may lose it again within the second.
+  was_shown = @first_shown.get((id, giver)) is some(time) and time <= sent
+  has_delays and (@held.has((id, giver, sent)) or (was_shown and @full.has((giver, sent))))
+}
+
+test "whoever is named as telling had the notice, and was in its area and in range" (
+  seed: Int,
+  loss: Percent,
+  max_delay: Small,
+  spare: Small,
+) {
+  scenario = random_town(seed)
+  conditions = Conditions { range, loss, max_delay, seed }
+  record = record_of(scenario, spare + 1, conditions)
+  for id, outcome in simulate(scenario, spare + 1, conditions) {
+    posting = scenario.postings[id]
+    area = posting.notice.area
+    for walker, visit in outcome.visits {
+      told = visit.told else continue
+      (giver, receiver) = (scenario.walks[Int(told.by)], scenario.walks[Int(walker)])
+      sending_times = List.filled_by(min(max_delay, told.time) + 1, ago => told.time - ago)
+      expect told.by != walker
+      expect sending_times.any(sent => {
+        record.could_send(posting, Int(told.by), sent, has_delays: max_delay > 0)
+          and are_within(giver.position(sent), area.home, area.radius)
+          and are_within(giver.position(sent), receiver.position(sent), range)
+      })
+    }
+  }
+}
+
+test "whoever is named as losing the last copy had it, and lost it in the way that's given" (
+  seed: Int,
+  loss: Percent,
+  max_delay: Small,
+  spare: Small,
+) {
+  scenario = random_town(seed)
+  conditions = Conditions { range, loss, max_delay, seed }
+  record = record_of(scenario, spare + 1, conditions)
+  for id, outcome in simulate(scenario, spare + 1, conditions) {
+    :lost(last) = outcome.presence else continue
+    (posting, holder) = (scenario.postings[id], Int(last.holder))
+    (area, walk) = (posting.notice.area, scenario.walks[holder])
+    if last.time == posting.time {
+      expect holder == posting.poster
+    } else {
+      expect record.held.has((id, holder, last.time - 1))
+      expect are_within(walk.position(last.time - 1), area.home, area.radius)
+    }
+
+    is_inside = are_within(walk.position(last.time), area.home, area.radius)
+    match last.cause {
+      :walk_ended => expect walk.end() == last.time - 1
+      :left_area => expect walk.end() >= last.time and not is_inside
+      :dropped => {
+        expect is_inside and record.full.has((holder, last.time))
+        expect not record.held.has((id, holder, last.time))
+      }
+    }
+  }
+}
+
+// Otherwise the tests above could pass with nothing to look at.
+test "random towns have every verdict and every cause of loss, and notices that come back" {
+  var outcomes = List<Outcome>()
+  for seed in 0..20 {
+    outcomes.append(simulate(random_town(seed), 2, Conditions { range }))
+  }
+
+  for verdict in Verdict.all {
+    expect outcomes.any(outcome => outcome.visits.any((_, visit) => visit.verdict() == verdict))
+  }
+
+  for cause in Cause.all {
+    expect outcomes.any(outcome => outcome.presence is :lost(last) and last.cause == cause)
+  }
+
+  expect outcomes.any(outcome => outcome.presence is :held_by(_))
+  expect outcomes.any(outcome => outcome.gap_seconds > 0)
 }

@@ -1,5 +1,6 @@
 // Scenarios for the tests that run a whole simulation.
 import random
+import ./geometry { Point }
 import ./input { clock_text }
 import ./postings
 import ./simulation { Scenario }
@@ -10,6 +11,12 @@ fn scenario_of(map_text: Str, walks_text: Str, notices_text: Str) -> Scenario {
   map = streets.parse(map_text)
   people = walks.parse(walks_text, map)
   Scenario { postings: postings.parse(notices_text, map, people), walks: people }
+}
+
+// This doesn't share the program's geometry. Someone who isn't out walking is near nothing.
+pub fn are_within(one: Point?, other: Point?, distance: Int) -> Bool {
+  (some(a), some(b)) = (one, other) else return false
+  (a.x - b.x).pow(2) + (a.y - b.y).pow(2) <= distance.pow(2)
 }
 
 // One straight road, with the museum in the middle.
