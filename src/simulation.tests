@@ -1,6 +1,6 @@
 import ./notice { Notice }
 import ./radio { Percent }
-import ./towns { on_the_road, random_town }
+import ./towns { are_within, on_the_road, random_town }
 
 // When each walker was told, and by whom.
 fn tellings(scenario: Scenario, conditions: Conditions, capacity: Capacity = 8) -> List<Text> {
@@ -101,4 +101,77 @@ test "every phone keeps the rules, whatever the radio does" (
       before[id] = has
     }
   })
+}
+
+// How a second ended: what each phone held, and who was told in it.
+data Snapshot { held: Map<PhoneId, List<Notice>>, told: List<Telling> }
+
+fn snapshot_of(phones: Map<PhoneId, Phone>, told: List<Telling>) -> Snapshot {
+  Snapshot { held: Map.of_pairs(phones.map((id, phone) => (id, phone.memory.notices))), told }
+}
+
+// The real phones, with no radio and no queues: every pair is tried in every second. It leaves out
+// the seconds when nobody is walking.
+fn plain_run(scenario: Scenario, capacity: Capacity, range: Int) -> Map<Int, Snapshot> {
+  var phones = Map<PhoneId, Phone>(), snapshots = Map<Int, Snapshot>()
+  for now in 0..(scenario.postings.map(posting => posting.notice.expires).max() else 0) {
+    for index, walk in scenario.walks {
+      id = PhoneId(index)
+      if walk.position(now) is some(position) {
+        if edit phones.get(id) is some(phone) {
+          phone.tick(position)
+        } else {
+          phones[id] = Phone.new(id, capacity, now, position)
+        }
+      } else {
+        phones.retain((other, _) => other != id)
+      }
+    }
+
+    for posting in scenario.postings {
+      if posting.time == now { phones[PhoneId(posting.poster)].post(posting.notice) }
+    }
+
+    told = meet(edit phones, range)
+    if not phones.is_empty() { snapshots[now] = snapshot_of(phones, told) }
+  }
+
+  snapshots
+}
+
+// Everyone hears the beacons in range, then chooses a copy to send, and then they all arrive.
+fn meet(edit phones: Map<PhoneId, Phone>, range: Int) -> List<Telling> {
+  for beacon in phones.map((_, phone) => Frozen.of(phone.beacon())) {
+    for id, edit phone in phones {
+      if id != beacon.from and are_within(phone.motion.position, beacon.motion.position, range) {
+        phone.hear(beacon)
+      }
+    }
+  }
+
+  var told = List<Telling>()
+  for (from, choice) in phones.map((id, phone) => (id, phone.next_handover())) {
+    handover = choice else continue
+    if phones[handover.to].receive(handover.notice) is :news {
+      told.push(Telling { notice: handover.notice.id, from, to: handover.to })
+    }
+  }
+
+  told
+}
+
+// The test above would pass if nothing were ever sent. This one wouldn't.
+test "on a perfect radio, every copy that a phone chooses arrives, and no other" (
+  seed: Int,
+  spare: Small,
+) {
+  (scenario, range) = (random_town(seed), each(1000, 4000))
+  var snapshots = Map<Int, Snapshot>()
+  run(scenario, spare + 1, Conditions { range, seed }, world => {
+    if not world.phones.is_empty() { snapshots[world.now] = snapshot_of(world.phones, world.told) }
+  })
+
+  expected = plain_run(scenario, spare + 1, range)
+  expect snapshots.keys() == expected.keys()
+  for now, snapshot in snapshots { expect snapshot == expected[now] }
 }

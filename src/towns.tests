@@ -49,5 +49,16 @@ pub fn random_town(seed: Int) -> Scenario {
     }
   }
 
+  // Some also post on their way, when their phones may be full, about a place that may be far off.
+  streets_of_town = streets.parse(map)
+  for walk in walks.parse(people, streets_of_town) {
+    if rng.below(2) == 0 { continue }
+    (time, home) = (rng.between(walk.start(), walk.end()), "p{rng.below(9)}")
+    position = walk.position(time) else panic("that's during the walk")
+    radius = position.distance(streets_of_town.point(home)) / 100 + rng.between(1, 30)
+    notices.add("notice {walk.name}_later by {walk.name} at {clock_text(time)} home {home}")
+    notices.add(" radius {radius} lifetime {rng.between(1, 150)}s says More news\n")
+  }
+
   scenario_of(map, people, notices)
 }
