@@ -45,3 +45,13 @@ test "delayed messages are spread over the seconds up to the longest delay" {
 
   expect counts.sum() == 100 and counts.all(count => count > 0)
 }
+
+test "beacons are lost and held up too" {
+  var radio = Radio.new(Conditions { range: 3000, loss: 50, max_delay: 1 })
+  radio.tick(0, pair)
+  for _ in 0..1000 { radio.broadcast(beacon_of(0).value) }
+  for now in 0..=1 {
+    radio.tick(now, pair)
+    expect 200 <= radio.take_arrivals().size <= 300
+  }
+}

@@ -103,6 +103,24 @@ test "every phone keeps the rules, whatever the radio does" (
   })
 }
 
+test "with no loss, a beacon is heard by the longest delay, whoever else has switched off" (
+  seed: Int,
+  max_delay: Small,
+) {
+  scenario = random_town(seed)
+  run(scenario, 1, Conditions { range: 3000, max_delay, seed }, world => {
+    sent = Second.of(world.now - max_delay) else return
+    for id, phone in world.phones {
+      position = scenario.walks[Int(id)].position(sent)
+      for other, walk in scenario.walks {
+        if other == Int(id) or not are_within(position, walk.position(sent), 3000) { continue }
+        expect phone.neighbors.latest.get(PhoneId(other)) is some(heard)
+          and heard.beacon.sent >= sent
+      }
+    }
+  })
+}
+
 // How a second ended: what each phone held, and who was told in it.
 data Snapshot { held: Map<PhoneId, List<Notice>>, told: List<Telling> }
 
@@ -160,7 +178,7 @@ fn meet(edit phones: Map<PhoneId, Phone>, range: Int) -> List<Telling> {
   told
 }
 
-// The test above would pass if nothing were ever sent. This one wouldn't.
+// The rules above would all hold if no copy were ever sent.
 test "on a perfect radio, every copy that a phone chooses arrives, and no other" (
   seed: Int,
   spare: Small,
