@@ -1,5 +1,7 @@
+import ./input { clock_time }
+import ./notice { Second }
 import ./radio { Conditions }
-import ./towns { on_the_road }
+import ./towns { on_the_road, random_town }
 
 const moved =
   "notice moved by ann at 0:00 home museum radius 100.5 lifetime 5m says Use the side door."
@@ -44,6 +46,75 @@ test "the report says how a notice died early, and if it had been missing before
     report_of("walk ann at 0:00 speed 1 route museum", "{moved}\n{moved.replace("moved", "b")}")
   expect both.contains("at 0:00:00, when ann had a full phone, which dropped the last copy")
   expect both.contains("at 0:00:01, when ann finished walking with the last copy")
+}
+
+fn read_time(cell: Str) -> Second? {
+  if cell == "-" { none } else { clock_time(cell) }
+}
+
+// In a random town, walker n is called wn.
+fn read_walker(name: Str) -> PhoneId {
+  PhoneId(name.trim_prefix("w").to_int() else panic("that isn't a walker"))
+}
+
+fn read_presence(line: Str) -> outcomes.Presence? {
+  ["Died", "out", "early", "at", time, "when", name, verb, ..] =
+    line.words().list() else return none
+  cause: outcomes.Cause = match verb {
+    "carried" => :left_area
+    "finished" => :walk_ended
+    "had" => :dropped
+    else => panic("that isn't a cause")
+  }
+
+  :lost(outcomes.Loss { time: clock_time(time.trim_suffix(",")), holder: read_walker(name), cause })
+}
+
+fn read_visit(row: Str) -> (PhoneId, Visit, Text) {
+  words = row.words().list()
+  told = read_time(words[2]).map(time => outcomes.Told { time, by: read_walker(words[3]) })
+  visit = Visit { entered: clock_time(words[1]), reached_home: read_time(words[4]), told }
+  (read_walker(words[0]), visit, words[5..].join(" "))
+}
+
+test "the outcomes of a random town can be read back from its report" (seed: Int) {
+  scenario = random_town(seed)
+  results = outcomes.simulate(scenario, 2, Conditions { range: 2000, loss: 20, max_delay: 1, seed })
+  report = text(scenario, results)
+  sections = report.split_text("\nPosted by ").list()[1..]
+  expect sections.size == results.size
+
+  for index, outcome in results {
+    (posting, lines) = (scenario.postings[index], sections[index].lines())
+    expect report.contains("{posting.name}: {posting.notice.text}\nPosted by {lines[0]}\n")
+    expect lines[0].starts_with("w{posting.poster} at {clock_text(posting.time)},")
+
+    gaps = lines.filter(line => line.starts_with("Missing"))
+    expect gaps.size == min(outcome.gap_seconds, 1)
+    expect gaps.all(line => line.contains(" for {outcome.gap_seconds}s "))
+
+    ending = lines[1 + gaps.size]
+    if outcome.presence is :lost(_) {
+      expect read_presence(ending) == outcome.presence
+    } else {
+      expect ending.starts_with("Died out at {clock_text(posting.notice.expires)},")
+    }
+
+    // The table lies between two blank lines, below its headings.
+    rows = if outcome.visits.is_empty() {
+      []
+    } else {
+      lines[5 + gaps.size..].split_where(line => line.is_empty())[0]
+    }
+
+    expect rows.map(row => read_visit(row))
+      == outcome.visits.map((walker, visit) => (walker, visit, "{visit.verdict().text}"))
+  }
+}
+
+test "a gap of one second is reported" {
+  people = "walk ann at 0:00 speed 100 route museum east museum wait 5m"
+  expect report_of(people).contains("Missing from its area for 1s in all")
 }
 
 test "a name or a text can't send control codes to the terminal" {
