@@ -47,6 +47,24 @@ test "each option reaches the simulation" with scenarios {
   })
 }
 
+test "the defaults are those in README.md" with scenarios {
+  with_tool(() => {
+    help = run_command("--help").stdout.lines().map(line => "{line.trim()}")
+    defaults = [
+      ("range", "20.00"),
+      ("capacity", "8"),
+      ("loss", "10"),
+      ("delay", "0"),
+      ("seed", "1"),
+    ]
+    for (option, value) in defaults {
+      expect help.any(
+        line => line.starts_with("--{option} ") and line.ends_with("({value} by default)")
+      )
+    }
+  })
+}
+
 test "a mistake in a file exits with 1, and one on the command line with 2" with scenarios {
   with_tool(() => {
     write_file("bad", "\nwalk cy at 9:00 speed 1 route zoo")

@@ -28,5 +28,12 @@ expect_text err 'town.map:7: expected `walk NAME'
 expect_exit 2 "$PROGRAM" missing missing missing
 expect_text err 'no such file or folder'
 
+# Not every system has this device, which is always full.
+if [ -c /dev/full ]; then
+  expect_exit 3 sh -c '"$@" > /dev/full' sh \
+    "$PROGRAM" "$example/town.map" "$example/morning.walks" "$example/morning.notices"
+  expect_text err 'the output is incomplete'
+fi
+
 expect_exit 0 "$PROGRAM" --help
 expect_text out usage
