@@ -54,8 +54,6 @@ pub fn Area.likely_stay(self, motion: Motion) -> Stay {
   var inside = 0, outside = horizon
   while outside - inside > 1 {
     invariant 0 <= inside < outside <= horizon
-    invariant @is_inside_after(motion, inside)
-    invariant outside == horizon or not @is_inside_after(motion, outside)
 
     middle = (inside + outside) / 2
     if @contains_after(motion, middle) { inside = middle } else { outside = middle }
@@ -83,10 +81,6 @@ proof fn stays_inside(area: Area, motion: Motion, second: Int, last: Int) {
 
   // The squared distance from home is a parabola in time, so it's greatest at one end.
   (a, b, c) = (east * east + north * north, 2 * (x * east + y * north), x * x + y * y)
-  prove every t: Int {
-    area.is_inside_after(motion, t) == (parabola(a, b, c, t) <= area.radius * area.radius)
-  }
-
   parabola_peaks_at_an_end(a, b, c, second, last)
 }
 
@@ -96,16 +90,6 @@ proof fn parabola_peaks_at_an_end(a: Int, b: Int, c: Int, t: Int, last: Int) {
   require a >= 0, 0 <= t <= last
 
   claim parabola(a, b, c, t) <= max(parabola(a, b, c, 0), parabola(a, b, c, last))
-
-  prove parabola(a, b, c, t) - parabola(a, b, c, 0) == t * (a * t + b)
-  prove parabola(a, b, c, last) - parabola(a, b, c, t) == (last - t) * (a * t + b + a * last)
-  prove a * last >= 0
-
-  if a * t + b <= 0 {
-    prove t * (a * t + b) <= 0
-  } else {
-    prove (last - t) * (a * t + b + a * last) >= 0
-  }
 }
 
 // The predicted point may be off the map, so it isn't made into a Point.

@@ -110,6 +110,10 @@ pub fn Phone.next_handover(self) -> Handover? {
   contacts = @neighbors.in_contact(@now)
   offers = @memory.notices.map(held => @best_offer(held, contacts))
   index = try offers.find_max_by(offer => offer?.worth else -1)
+
+  // The best of the best offers beats every copy. The proof is slow to find that by itself.
+  prove if offers[index] is some(best) { @is_unbeaten(best.worth, receivers) }
+
   Handover { to: (try offers[index]).to, notice: @memory.notices[index] }
 }
 
