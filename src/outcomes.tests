@@ -77,6 +77,14 @@ test "the loss is put down to the last holder, and not to the poster or the late
   expect outcome_of(people).presence == lost(141, 1, :left_area)
 }
 
+test "of two last holders who go in the same second, the one who set out first is named" {
+  people = """
+    walk ann at 0:00:05 speed 1 route museum wait 15s
+    walk bo  at 0:00:00 speed 1 route museum wait 20s
+    """
+  expect outcome_of(people).presence == lost(21, 1, :walk_ended)
+}
+
 type Small = Int where 0 <= it <= 3
 
 const range = 3000
