@@ -27,13 +27,16 @@
   in the second when it expires.
 - A phone keeps a notice after leaving its area, until it expires or the room is needed.
 - A full phone always keeps what its owner posts, though a later copy can push that out.
-- A full phone isn't sent a notice that it has given up, until it has room again.
+- A full phone isn't sent a notice that it has given up, until its beacon says that it has room.
 - Among notices whose areas it has left, or that are worth the same, a phone drops the one that
-  expires soonest. But a new copy only takes the place of one whose area it's in by being worth more.
+  expires soonest. But a new copy only pushes out one whose area it's in by being worth more.
 - A nearby holder is a phone that was heard in the last 30 seconds, holding the notice in its area.
 - Range is judged when a message is sent, so a delayed one can arrive after the phones have parted.
 - A visitor is anyone but the poster who is in the area while the notice is live. Someone who's told
   stays told, even if their phone drops the notice.
+- Walkers are only seen at whole seconds, so one who crosses an area between two isn't a visitor.
+- If the last holders lose a notice in the same second, the report names the one who set out first.
+  One who leaves the area and drops the notice in the same second has carried it out.
 - Someone who's already standing at the home point when a notice is posted hasn't arrived there, and
   so isn't late. Someone whose walk begins there has.
 - Streets only meet at places that they share, and can be walked either way.

@@ -72,20 +72,52 @@ A phone (src/phone.stet) knows the time, its own position and what it hears. Eac
    owner is told either way.
 
 ## What's proved and what's tested
-Proved of every phone, by its own position and clock, whatever it hears:
+**Proved of every phone,** by its own position and clock, whatever it hears:
 - It sends or accepts a copy only while it's inside the area and the lifetime hasn't ended. It sends
   only to a phone whose beacon put it inside too.
 - It never holds an expired notice. What it sends is exactly a notice that it holds, and what it
   keeps is exactly what it was given, so handing a notice on never extends its lifetime.
-- It never holds more than its capacity, and drops a live notice only when it's full. If it has left
-  the area of any notice that it holds, it drops none whose area it's still in.
+- It never holds more than its capacity, or two copies of a notice, and drops a live notice only
+  when it's full. If it has left the area of any notice that it holds, it drops none whose area it's
+  still in. Otherwise it drops the one that's worth least, and among equals the first to expire.
+- It keeps a copy that it accepts and lacks if it has room, or if the copy is worth more than one
+  that it holds, and not otherwise. A copy never pushes out a notice that's at least as scarce,
+  lasts at least as long, and whose area the phone is likely to be in for at least as long.
+- A copy that it accepts is news exactly when its owner hasn't yet been told of that notice.
+- Its beacon gives its true time, motion and notices. It asks for all that it lacks, except that a
+  full phone only asks for news. A notice whose area it has left counts as room.
 - If there's a copy that it may send to a neighbor who wants it, it sends one, and no other is worth
-  more. Working out who's in contact, who wants what, and a copy's worth is only tested.
+  more. The neighbors are those that it heard in this second, by a beacon newer than their last.
+- A copy's worth and the likely stay are just as described above. The nearby holders are the phones
+  heard in the last 30 seconds whose latest beacon had them holding the notice in its area.
 
-Only tested: which notice a full phone drops when those rules leave it a choice, the radio, the
-walks, reading the files and the report. On random towns with lost and late messages, tests check
-the first three rules above against where the walkers really were, and each outcome against a record
-of the whole run.
+These proofs stop at the phone. They don't show that it's given its true position, that what it
+sends arrives, or that people walk on as predicted.
+
+**Proved of the outcomes,** each time that a notice's area is looked at:
+- The notice is counted as missing exactly when no phone in the area has it.
+- Everyone there but the poster is listed as a visitor, from the first look that finds them. Nobody
+  else is added, and nobody is taken off or marked as told.
+- A loss is put down to the holder at the look before. Its cause is that their phone is off, or else
+  that it's outside the area, or else that it dropped the notice.
+
+It's also proved that a verdict follows from the times when the walker was told and reached the home
+point. Finding those times, who told them and the gaps is only tested, and so is looking at each
+live notice in each second.
+
+**Also only tested:** the radio, the loop that drives the phones, the walks, reading the files, the
+report's text, and that ties between receivers are spread out. On random towns, tests check:
+- With lost and late messages, the spec's three rules against where the walkers really were, and
+  each outcome against a record of the whole run. That includes that whoever is named under "by" had
+  the notice and was in radio range, and who lost the last copy and how. The record can't show a
+  late copy that a full phone hands on and drops within a second, so with delays it's enough that
+  a giver was full and had been told.
+- On a perfect radio, what every phone holds and who is told, second by second, against a plain loop
+  over the same phones. With delays and no loss, that beacons arrive in time.
+- That the printed report reads back as the outcomes.
+
+**Checked as it runs:** a notice is posted inside its area while it's live, and only a visitor is
+told. A bug there, or an overflow or a bad index, stops the program, which isn't proved impossible.
 
 A city with 3,000 walkers and 100 notices takes about 6 seconds. Time grows with the square of how
 many phones are in range of each other: two minutes of 1,000 people on one spot takes about 20.
