@@ -33,6 +33,16 @@ test "a walker is seen at every place on the way, at any speed" {
   expect seen.has(at(10)) and seen.has(Point { x: 1010, y: 0 }) and seen.has(at(20))
 }
 
+test "a walker who was held up by close places doesn't rush afterwards" {
+  var map = "place p0 0 0\nplace far 80 0\n"
+  for n in 1..=60 { map.add("place p{n} {n}e-1 0\nstreet p{n - 1} p{n}\n") }
+  map.add("street p60 far")
+
+  walk = parse("walk ann at 0:00 speed 2 route p0 far", streets.parse(map))[0]
+  expect walk.position(60) == at(6) and walk.position(61) == at(8)
+  expect walk.end() == 97
+}
+
 test "a walk with one place lasts a second" {
   walk = walk_of(each("b", "b b", "b wait 0s", "b also_b"))
   expect walk.end() == 60 and walk.position(60) == at(10)
