@@ -1,3 +1,4 @@
+import random
 import ./input { InvalidLine }
 import ./samples { at }
 
@@ -41,6 +42,34 @@ test "a walker who was held up by close places doesn't rush afterwards" {
   walk = parse("walk ann at 0:00 speed 2 route p0 far", streets.parse(map))[0]
   expect walk.position(60) == at(6) and walk.position(61) == at(8)
   expect walk.end() == 97
+}
+
+// A map of one straight street, from p0 eastwards. Its places come in clusters and far apart.
+fn random_street(edit rng: random.Rng, places: Int) -> StreetMap {
+  var text = "place p0 0 0\n", x = 0
+  for n in 1..places {
+    x += rng.below(if rng.below(4) == 0 { 3000 } else { 100 })
+    text.add("place p{n} {x}e-2 0\nstreet p{n - 1} p{n}\n")
+  }
+
+  streets.parse(text)
+}
+
+test "a walker keeps to their speed, however the places are spaced" (seed: Int) {
+  var rng = random.new(seed)
+  (places, speed) = (rng.between(2, 20), rng.between(50, 600))
+  map = random_street(edit rng, places)
+  (stop, last) = ("p{rng.below(places)}", "p{places - 1}")
+  walk = parse("walk ann at 0:00 speed {speed}e-2 route p0 {stop} {last}", map)[0]
+  xs = List.filled_by(walk.end() + 1, now => walk.position(now)?.x else panic("they're out"))
+  expect xs.is_sorted() and xs.last() == map.point(last).x
+
+  // Rounding to whole seconds can gain them a second in all, and lose them one at each place.
+  for early, from in xs {
+    for seconds, to in xs[early..] { expect to - from <= speed * (seconds + 1) }
+  }
+
+  expect walk.end() <= map.point(last).x / speed + places
 }
 
 test "a walk with one place lasts a second" {
