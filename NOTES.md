@@ -41,6 +41,8 @@
   so isn't late. Someone whose walk begins there has.
 - Streets only meet at places that they share, and can be walked either way.
 - Lengths are exact to the centimeter, up to 10,000 km. Times are whole seconds, up to about 31
-  years, and the hours go on past 24. A walker takes at least a second to get from one place to the
-  next.
+  years, and the hours go on past 24.
+- A walker takes at least a second to get from one place to the next, and doesn't make up the time.
+  Each leg of a route is rounded up to a whole second. Over any stretch, they gain at most a second
+  on their speed.
 - Names are single words, and no place can be called `wait`.

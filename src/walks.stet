@@ -67,14 +67,20 @@ fn Walk.wait(edit self, seconds: Second) {
 }
 
 // Each place is reached on a whole second of its own, so that nobody passes one unseen. Times are
-// rounded from the start of the way, so that the rounding doesn't add up.
+// rounded from the departure, so that the rounding doesn't add up.
 fn Walk.go(edit self, way: [Point], speed: Length) {
-  departure = @end()
-  var covered = 0
+  var departure = @end(), covered = 0
   for point in way {
     if point == @last().point { continue }
     covered += @last().point.distance(point)
-    time = max(input.later(departure, covered.ceil_div(speed)), input.later(@end(), 1))
+    due = input.later(departure, covered.ceil_div(speed))
+    time = max(due, input.later(@end(), 1))
     @waypoints.push(Waypoint { time, point })
+
+    // Someone who was held up sets out afresh, or they'd rush to make up the time.
+    if time > due {
+      departure = time
+      covered = 0
+    }
   }
 }
