@@ -1,6 +1,6 @@
 import ./postings { Posting }
 import ./radio { Percent }
-import ./towns { are_within, on_the_road, random_town }
+import ./towns { are_within, on_the_road, random_town, scenario_of }
 
 const moved = "notice moved by ann at 0:00:10 home museum radius 100 lifetime 5m says Moved"
 
@@ -38,6 +38,16 @@ test "someone who was at the home point before the notice was posted isn't late"
     "walk ann at 0:00 speed 1 route cafe museum\nwalk bo at 0:00 speed 1 route museum wait 1m"
   expect outcome_of(people).visits.values()
     == [Visit { entered: 10, told: Told { time: 40, by: PhoneId(0) } }]
+}
+
+test "walking over the home point is reaching it, though the street doesn't name it" {
+  map = "place west -100 0\nplace museum 0 0\nplace cafe 60 0\nplace east 100 0\nstreet west east"
+  (speed, arrival) = each(("1", 100), ("1.2", 84), ("1.4", 72))
+  people =
+    "walk ann at 0:00 speed 1 route cafe wait 10m\nwalk bo at 0:00 speed {speed} route west east"
+  outcome = simulate(scenario_of(map, people, moved), 8, Conditions { range: 1000 })[0]
+  visit = outcome.visits.values()[0]
+  expect visit.verdict() == :too_late and visit.reached_home == arrival
 }
 
 test "a notice dies when its last holder leaves or stops, unless it expires first" {

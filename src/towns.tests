@@ -7,7 +7,7 @@ import ./simulation { Scenario }
 import ./streets
 import ./walks
 
-fn scenario_of(map_text: Str, walks_text: Str, notices_text: Str) -> Scenario {
+pub fn scenario_of(map_text: Str, walks_text: Str, notices_text: Str) -> Scenario {
   map = streets.parse(map_text)
   people = walks.parse(walks_text, map)
   Scenario { postings: postings.parse(notices_text, map, people), walks: people }
