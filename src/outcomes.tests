@@ -1,3 +1,5 @@
+import random
+import ./input { clock_text }
 import ./postings { Posting }
 import ./radio { Percent }
 import ./towns { are_within, on_the_road, random_town, scenario_of }
@@ -48,6 +50,40 @@ test "walking over the home point is reaching it, though the street doesn't name
   outcome = simulate(scenario_of(map, people, moved), 8, Conditions { range: 1000 })[0]
   visit = outcome.visits.values()[0]
   expect visit.verdict() == :too_late and visit.reached_home == arrival
+}
+
+// Bo goes up and down a straight street, from a to b. The home point may be anywhere on the
+// street's line, or just beside it. He reaches it when he draws level with it or changes sides.
+test "the home point is reached by whoever walks onto or over it, and by nobody else" (seed: Int) {
+  var rng = random.new(seed)
+  (east, north) = rng.choice([(1, 0), (0, -1), (3, 4), (-2, 1)]) else panic("there are some")
+  (a, b, aside) = (rng.between(-9, 9), rng.between(-9, 9), each(0, 1))
+  map = """
+    place a {a * east} {a * north}
+    place b {b * east} {b * north}
+    place home {aside * north}e-2 {-aside * east}e-2
+    street a b
+    """
+  people = """
+    walk ann at 0:00 speed 1 route home wait 1m
+    walk bo  at 0:00:05 speed {rng.between(50, 900)}e-2 route a b wait 3s a b
+    """
+  (posted, lifetime) = (rng.below(20), rng.between(1, 60))
+  notice =
+    "notice n by ann at {clock_text(posted)} home home radius 50 lifetime {lifetime}s says Hi"
+  scenario = scenario_of(map, people, notice)
+
+  sides = List.filled_by(posted + lifetime, now => {
+    scenario.walks[1].position(now).map(point => (point.x * east + point.y * north).sign())
+  })
+
+  arrivals = List.filled_by(lifetime, age => posted + age).filter(now => {
+    side = sides[now] else return false
+    if sides[now - 1] is some(before) { before != 0 and side != before } else { side == 0 }
+  })
+
+  visit = simulate(scenario, 1, Conditions { range: 1 })[0].visits.values().first()
+  expect visit?.reached_home == if aside == 0 { arrivals.first() } else { none }
 }
 
 test "a notice dies when its last holder leaves or stops, unless it expires first" {
