@@ -38,7 +38,8 @@
 - If the last holders lose a notice in the same second, the report names the one who set out first.
   One who leaves the area and drops the notice in the same second has carried it out.
 - Someone who's already standing at the home point when a notice is posted hasn't arrived there, and
-  so isn't late. Someone whose walk begins there has.
+  so isn't late. Someone whose walk begins there has. So has someone whose street runs exactly over
+  it, even without naming it. The time of an arrival is rounded up to a whole second.
 - Streets only meet at places that they share, and can be walked either way.
 - Lengths are exact to the centimeter, up to 10,000 km. Times are whole seconds, up to about 31
   years, and the hours go on past 24.

@@ -25,6 +25,18 @@ pub fn Point.squared_distance(self, other: Point) -> Int {
 
 pub fn Point.distance(self, other: Point) -> Int { @squared_distance(other).isqrt() }
 
+// The distance east or west plus the distance north or south. Along one straight line that's in
+// proportion to the true distance, and it's exact.
+pub fn Point.grid_distance(self, other: Point) -> Int {
+  (@x - other.x).abs() + (@y - other.y).abs()
+}
+
+// Whether it's exactly on the straight line from one point to another, counting both ends.
+pub fn Point.lies_between(self, from: Point, to: Point) -> Bool {
+  (@x - from.x) * (to.y - from.y) == (@y - from.y) * (to.x - from.x)
+    and @grid_distance(from) + @grid_distance(to) == from.grid_distance(to)
+}
+
 // The edge of an area counts as inside.
 pub fn Area.contains(self, point: Point) -> Bool {
   claim result == is_within(point.x - @home.x, point.y - @home.y, @radius)

@@ -100,16 +100,12 @@ fn Outcome.observe(edit self, id: NoticeId, scenario: Scenario, world: World) {
   for walker, phone in world.phones {
     if not area.contains(phone.motion.position) { continue }
     if holder is none and phone.memory.has(id) { holder = walker }
-    if Int(walker) == posting.poster { continue }
-
-    edit visit = @visits.get_or_insert(walker, Visit { entered: world.now })
+    if Int(walker) == posting.poster or @visits.has(walker) { continue }
 
     // Someone who was already standing at the home point has no trip to be saved.
-    has_moved =
-      phone.motion.previous != area.home or scenario.walks[Int(walker)].start() == world.now
-    if visit.reached_home is none and phone.motion.position == area.home and has_moved {
-      visit.reached_home = world.now
-    }
+    walk = scenario.walks[Int(walker)]
+    reached_home = walk.first_arrival(area.home, posting.time, posting.notice.expires)
+    @visits[walker] = Visit { entered: world.now, reached_home }
   }
 
   if holder is some(walker) {

@@ -29,6 +29,33 @@ pub fn Walk.position(self, now: Second) -> Point? {
   }
 }
 
+// When the walker first comes to the point, in the seconds from `start` up to but not including
+// `end`. Standing there isn't coming to it, but beginning the walk there is.
+pub fn Walk.first_arrival(self, point: Point, start: Second, end: Second) -> Second? {
+  if @waypoints[0].point == point and start <= @start() < end { return @start() }
+
+  for next in max(
+    @waypoints.partition_point(waypoint => waypoint.time < start),
+    1,
+  )..@waypoints.size {
+    from = @waypoints[next - 1]
+    if from.time >= end { break }
+    if arrival_between(from, @waypoints[next], point) is some(time) and start <= time < end {
+      return time
+    }
+  }
+
+  none
+}
+
+// A street may run over a point without naming it, and that's mostly between two seconds. The time
+// is rounded up, as it is for a place that the street names.
+fn arrival_between(from: Waypoint, to: Waypoint, point: Point) -> Second? {
+  if point == from.point or not point.lies_between(from.point, to.point) { return none }
+  (part, whole) = (from.point.grid_distance(point), from.point.grid_distance(to.point))
+  from.time + ((to.time - from.time) * part).ceil_div(whole)
+}
+
 pub fn parse(text: Str, map: StreetMap) -> List<Walk> {
   var walks = List<Walk>(), names = Set<Text>()
   input.each_statement(text, words => {

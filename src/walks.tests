@@ -72,6 +72,12 @@ test "a walker keeps to their speed, however the places are spaced" (seed: Int) 
   expect walk.end() <= map.point(last).x / speed + places
 }
 
+test "the middle of the longest street is reached at half time, on the slowest walk" {
+  map = streets.parse("place a -1e7 -1e7\nplace b 1e7 1e7\nstreet a b")
+  walk = parse("walk ann at 0:00 speed 0.03 route a b", map)[0]
+  expect walk.first_arrival(at(0), 0, walk.end()) == walk.end().ceil_div(2)
+}
+
 test "a walk with one place lasts a second" {
   walk = walk_of(each("b", "b b", "b wait 0s", "b also_b"))
   expect walk.end() == 60 and walk.position(60) == at(10)
