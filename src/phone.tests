@@ -93,6 +93,16 @@ test "of two receivers, the one who's arriving gets the copy before the one who'
   expect phone.next_handover() == Handover { to: PhoneId(6), notice: sample(1) }
 }
 
+test "a receiver's stay is counted from now, and not from when a late beacon was sent" {
+  var phone = phone_with([sample(1)])
+  for _ in 0..20 { phone.tick(at(0)) }
+
+  // By now, the first is 10 m past the edge, and the second is 5 m short of it.
+  phone.hear(beacon_of(5, meters: 10, speed: 5, sent: 0))
+  phone.hear(beacon_of(6, meters: 15, speed: 5, sent: 4))
+  expect phone.next_handover() == Handover { to: PhoneId(6), notice: sample(1) }
+}
+
 test "of two notices, the scarcer is handed on first" {
   common = each(1, 2)
   var phone = phone_with([sample(1), sample(2)])
