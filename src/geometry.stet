@@ -50,6 +50,36 @@ spec fn is_within(east: Int, north: Int, radius: Int) -> Bool {
 
 pub fn Motion.standing(position: Point) -> Motion { Motion { position, previous: position } }
 
+// How someone will be moving some seconds later, if they keep their speed and heading. It's none if
+// that would take them off the map.
+pub fn Motion.after(self, seconds: Int) -> Motion? {
+  require -1_000_000_000 <= seconds <= 1_000_000_000
+  spec x = @position.x + (@position.x - @previous.x) * seconds
+  spec y = @position.y + (@position.y - @previous.y) * seconds
+  spec last_x = x - (@position.x - @previous.x)
+  spec last_y = y - (@position.y - @previous.y)
+  claim (result is none) == not (is_on_map(x, y) and is_on_map(last_x, last_y))
+  claim if result is some(later) {
+    later.position.x == x
+      and later.position.y == y
+      and later.previous.x == last_x
+      and later.previous.y == last_y
+  }
+
+  Motion { position: try @point_after(seconds), previous: try @point_after(seconds - 1) }
+}
+
+spec fn is_on_map(x: Int, y: Int) -> Bool {
+  x.abs() <= max_coordinate and y.abs() <= max_coordinate
+}
+
+fn Motion.point_after(self, seconds: Int) -> Point? {
+  Point {
+    x: try Coordinate.of(@position.x + (@position.x - @previous.x) * seconds),
+    y: try Coordinate.of(@position.y + (@position.y - @previous.y) * seconds),
+  }
+}
+
 // How many seconds, counting this one, someone will be in the area if they keep their speed and
 // heading.
 pub fn Area.likely_stay(self, motion: Motion) -> Stay {

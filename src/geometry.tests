@@ -23,6 +23,12 @@ test "someone arriving is likely to stay longer than someone leaving" {
   expect square.likely_stay(walking(from: -5200, to: -5100)) == 0
 }
 
+test "someone is predicted to keep their speed and heading, as far as the map goes" {
+  expect walking(from: 30, to: 20).after(0) == walking(from: 30, to: 20)
+  expect walking(from: 30, to: 20).after(5) == walking(from: -20, to: -30)
+  expect walking(from: -max_coordinate, to: max_coordinate).after(each(1, 1_000_000_000)) is none
+}
+
 data Stroll { x: i16, y: i16, east: i8, north: i8 }
 
 fn Stroll.after(self, seconds: Int) -> Point {

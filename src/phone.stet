@@ -161,8 +161,10 @@ spec fn Phone.could_give(self, notice: Notice, receiver: Beacon) -> Bool {
     and receiver.wants(notice.id)
 }
 
+// The receiver has been walking on ever since their beacon was sent.
 spec fn Phone.worth_to(self, notice: Notice, receiver: Beacon) -> Int {
-  notice.worth(receiver.motion, @now, @neighbors.holders(notice))
+  by_now = receiver.motion.after(@now - receiver.sent) else return 0
+  notice.worth(by_now, @now, @neighbors.holders(notice))
 }
 
 spec fn Phone.is_unbeaten(self, worth: Int, contacts: [Frozen<Beacon>]) -> Bool {
