@@ -32,6 +32,8 @@
   expires soonest. But a new copy only pushes out one whose area it's in by being worth more.
 - A nearby holder is a phone that was heard in the last 30 seconds, holding the notice in its area.
 - Range is judged when a message is sent, so a delayed one can arrive after the phones have parted.
+- A neighbor whose late beacon was sent in the area, but who should have left by now, is the last
+  choice for a copy. They're still sent one if nobody else wants any, since they may have stopped.
 - A visitor is anyone but the poster who is in the area while the notice is live. Someone who's told
   stays told, even if their phone drops the notice.
 - Walkers are only seen at whole seconds, so one who crosses an area between two isn't a visitor.

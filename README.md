@@ -66,7 +66,8 @@ A phone (src/phone.stet) knows the time, its own position and what it hears. Eac
 2. Broadcasts a beacon, which says how it's moving, what it holds and whether it has room.
 3. Sends one copy to one neighbor, picking the copy that's worth most. That's the receiver's likely
    stay in the area, divided by one more than the number of nearby holders. The stay assumes that
-   they keep their speed and heading, and counts for at most ten minutes, or until the notice expires.
+   they have kept their speed and heading since their beacon was sent. It counts from now, for at
+   most ten minutes, or until the notice expires.
 4. Accepts a copy that arrives if it's in the area and the notice is live. If it's full, it drops a
    notice whose area it has left, or else whichever is worth least, which may be the new one. Its
    owner is told either way.

@@ -144,8 +144,14 @@ fn Phone.best_offer(self, notice: Notice, contacts: [Frozen<Beacon>]) -> Offer? 
   if takers.is_empty() { return none }
 
   holders = @neighbors.holders(notice)
-  best = try takers.max_by(taker => (notice.worth(taker.motion, @now, holders), @lot(taker.from)))
-  Offer { to: best.from, worth: notice.worth(best.motion, @now, holders) }
+  best = try takers.max_by(taker => (@worth_of_giving(notice, taker, holders), @lot(taker.from)))
+  Offer { to: best.from, worth: @worth_of_giving(notice, best, holders) }
+}
+
+// A beacon may have been slow, so the stay is counted from where it puts the receiver by now.
+fn Phone.worth_of_giving(self, notice: Notice, receiver: Beacon, holders: Size) -> Worth {
+  by_now = receiver.motion.after(@now - receiver.sent) else return 0
+  notice.worth(by_now, @now, holders)
 }
 
 // Breaks ties differently on each phone. Otherwise every holder in a standing crowd would pick the
