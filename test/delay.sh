@@ -1,15 +1,33 @@
 #!/bin/sh
-# Two phones are side by side for four days, and their messages are held up for even longer. That
-# takes under a second, unless each second's work grows with the number of messages in flight.
+# Runs four days with few phones on at a time, however long their messages are held up. Each run
+# takes under a second, unless a second's work grows with the run so far, or with what's in flight.
 set -eu
 
 echo 'place cafe 0 0' > map
-for name in ann bo; do echo "walk $name at 0:00 speed 1 route cafe wait 96h"; done > walks
-echo 'notice news by ann at 0:00 home cafe radius 10 lifetime 96h says News' > notices
+echo 'notice news by a0 at 0:00 home cafe radius 10 lifetime 96h says News' > notices
 
-timeout 20 "$PROGRAM" map walks notices --delay 1000000 > report || {
-  echo "it exited with $?, where 124 means that it took over 20 seconds"
-  exit 1
+# Prints the walks of pairs who stay for $1 seconds. Another pair comes every $2 seconds.
+pairs() {
+  awk -v stay="$1" -v every="$2" 'BEGIN {
+    for (t = 0; t < 96 * 3600; t += every) {
+      rest = sprintf("at %d:%02d:%02d speed 1 route cafe wait %ds", t / 3600, t / 60 % 60, t % 60, stay)
+      print "walk a" t, rest
+      print "walk b" t, rest
+    }
+  }'
 }
 
-grep -qF 'Died out at 96:00:00, when its lifetime ended.' report
+pairs 345600 345600 > staying
+pairs 60 60 > overlapping
+pairs 5 10 > apart
+
+for walks in staying overlapping apart; do
+  for delay in 0 1000 1000000; do
+    timeout 20 "$PROGRAM" map $walks notices --delay $delay > report || {
+      echo "$walks, --delay $delay: it exited with $?, where 124 means that it took over 20 seconds"
+      exit 1
+    }
+
+    grep -q '^Died out' report
+  done
+done
