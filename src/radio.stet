@@ -27,11 +27,11 @@ pub fn Radio.new(conditions: Conditions) -> Radio {
   Radio { conditions, rng: random.new(conditions.seed) }
 }
 
-// Begins a second, with the phones that are switched on in it. Anything that was due in a second
-// that has been skipped is lost.
+// Begins a second, with the phones that are switched on in it. If there are none, all that's in
+// flight is lost, since no phone comes on twice. Only then may seconds be skipped.
 pub fn Radio.tick(edit self, now: Second, phones: [(PhoneId, Point)]) {
   @now = now
-  @in_flight.retain((due, _) => due >= now)
+  if phones.is_empty() { @in_flight = Map() }
   @positions = Map.of_pairs(phones)
   @squares.clear()
   for (id, position) in phones {
