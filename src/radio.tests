@@ -55,3 +55,28 @@ test "beacons are lost and held up too" {
     expect 200 <= radio.take_arrivals().size <= 300
   }
 }
+
+// Each copy's id is its place in the order of sending.
+test "with no loss, each copy arrives once and in time, from its sender and unchanged" (seed: Int) {
+  var rng = random.new(seed), sent = List<(Int, Int, Int)>(), arrived = List<Int>()
+  max_delay = rng.below(6)
+  var radio = Radio.new(Conditions { range: 3000, max_delay, seed })
+  for now in 0..20 + max_delay {
+    radio.tick(now, List.filled_by(4, id => (PhoneId(id), at(id))))
+    for _ in 0..if now < 20 { rng.below(5) } else { 0 } {
+      (from, to) = (rng.below(4), rng.below(4))
+      radio.send(PhoneId(from), PhoneId(to), sample(sent.size))
+      sent.push((from, to, now))
+    }
+
+    for delivery in radio.take_arrivals() {
+      :notice(notice) = delivery.message else panic("no beacon was sent")
+      (from, to, time) = sent[Int(notice.id)]
+      expect Int(delivery.from) == from and Int(delivery.to) == to and now <= time + max_delay
+      expect notice == sample(Int(notice.id))
+      arrived.push(Int(notice.id))
+    }
+  }
+
+  expect arrived.sorted() == List.filled_by(sent.size, id => id)
+}

@@ -128,9 +128,13 @@ fn snapshot_of(phones: Map<PhoneId, Phone>, told: List<Telling>) -> Snapshot {
   Snapshot { held: Map.of_pairs(phones.map((id, phone) => (id, phone.memory.notices))), told }
 }
 
-// The real phones, with no radio and no queues: every pair is tried in every second. It leaves out
-// the seconds when nobody is walking.
-fn plain_run(scenario: Scenario, capacity: Capacity, range: Int) -> Map<Int, Snapshot> {
+// The real phones, with no queues: every walk and posting is tried in every second, and then `talk`
+// passes that second's messages. It leaves out the seconds when nobody is walking.
+fn plain_run(
+  scenario: Scenario,
+  capacity: Capacity,
+  talk: fn(edit Map<PhoneId, Phone>, Second) -> List<Telling>,
+) -> Map<Int, Snapshot> {
   var phones = Map<PhoneId, Phone>(), snapshots = Map<Int, Snapshot>()
   for now in 0..(scenario.postings.map(posting => posting.notice.expires).max() else 0) {
     for index, walk in scenario.walks {
@@ -150,7 +154,7 @@ fn plain_run(scenario: Scenario, capacity: Capacity, range: Int) -> Map<Int, Sna
       if posting.time == now { phones[PhoneId(posting.poster)].post(posting.notice) }
     }
 
-    told = meet(edit phones, range)
+    told = talk(edit phones, now)
     if not phones.is_empty() { snapshots[now] = snapshot_of(phones, told) }
   }
 
@@ -178,18 +182,64 @@ fn meet(edit phones: Map<PhoneId, Phone>, range: Int) -> List<Telling> {
   told
 }
 
+fn expect_run(
+  scenario: Scenario,
+  capacity: Capacity,
+  conditions: Conditions,
+  expected: Map<Int, Snapshot>,
+) {
+  var snapshots = Map<Int, Snapshot>()
+  run(scenario, capacity, conditions, world => {
+    if not world.phones.is_empty() { snapshots[world.now] = snapshot_of(world.phones, world.told) }
+  })
+
+  expect snapshots.keys() == expected.keys()
+  for now, snapshot in snapshots { expect snapshot == expected[now] }
+}
+
 // The rules above would all hold if no copy were ever sent.
 test "on a perfect radio, every copy that a phone chooses arrives, and no other" (
   seed: Int,
   spare: Small,
 ) {
   (scenario, range) = (random_town(seed), each(1000, 4000))
-  var snapshots = Map<Int, Snapshot>()
-  run(scenario, spare + 1, Conditions { range, seed }, world => {
-    if not world.phones.is_empty() { snapshots[world.now] = snapshot_of(world.phones, world.told) }
+  expected = plain_run(scenario, spare + 1, (edit phones, _) => meet(edit phones, range))
+  expect_run(scenario, spare + 1, Conditions { range, seed }, expected)
+}
+
+// Gives each phone all that the radio has for it.
+fn pass_on(edit phones: Map<PhoneId, Phone>, arrivals: [radio.Delivery]) -> List<Telling> {
+  var told = List<Telling>()
+  for arrival in arrivals {
+    if not phones.has(arrival.to) { continue }
+    if arrival.message is :beacon(beacon) { phones[arrival.to].hear(beacon) }
+    if arrival.message is :notice(notice) and phones[arrival.to].receive(notice) is :news {
+      told.push(Telling { notice: notice.id, from: arrival.from, to: arrival.to })
+    }
+  }
+
+  told
+}
+
+// The same seed loses and delays the same messages, since they're sent in the same order.
+test "on a poor radio, every message that gets through is passed on, however late" (
+  seed: Int,
+  max_delay: Small,
+  spare: Small,
+) {
+  scenario = random_town(seed)
+  conditions = Conditions { range: 3000, loss: 20, max_delay, seed }
+  var air = Radio.new(conditions)
+  expected = plain_run(scenario, spare + 1, (edit phones, now) => {
+    air.tick(now, phones.map((id, phone) => (id, phone.motion.position)))
+    for _, phone in phones { air.broadcast(phone.beacon()) }
+    late = pass_on(edit phones, air.take_arrivals())
+    for id, phone in phones {
+      if phone.next_handover() is some(chosen) { air.send(id, chosen.to, chosen.notice) }
+    }
+
+    late + pass_on(edit phones, air.take_arrivals())
   })
 
-  expected = plain_run(scenario, spare + 1, range)
-  expect snapshots.keys() == expected.keys()
-  for now, snapshot in snapshots { expect snapshot == expected[now] }
+  expect_run(scenario, spare + 1, conditions, expected)
 }
