@@ -109,6 +109,18 @@ test "the outcomes of a random town can be read back from its report" (seed: Int
 
     expect rows.map(row => read_visit(row))
       == outcome.visits.map((walker, visit) => (walker, visit, "{visit.verdict().text}"))
+
+    counts = ["in time", "too late", "never told"].map(result => {
+      "{rows.count(row => row.ends_with(result))} {result}"
+    })
+
+    totals = lines[2 + gaps.size]
+    if rows.is_empty() {
+      expect totals == "Nobody else was in its area."
+    } else {
+      expect totals.starts_with("{rows.size} visitor")
+        and totals.ends_with(": {counts.join(", ")}.")
+    }
   }
 }
 
