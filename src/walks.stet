@@ -34,10 +34,8 @@ pub fn Walk.position(self, now: Second) -> Point? {
 pub fn Walk.first_arrival(self, point: Point, start: Second, end: Second) -> Second? {
   if @waypoints[0].point == point and start <= @start() < end { return @start() }
 
-  for next in max(
-    @waypoints.partition_point(waypoint => waypoint.time < start),
-    1,
-  )..@waypoints.size {
+  first = @waypoints.partition_point(waypoint => waypoint.time < start)
+  for next in max(first, 1)..@waypoints.size {
     from = @waypoints[next - 1]
     if from.time >= end { break }
     if arrival_between(from, @waypoints[next], point) is some(time) and start <= time < end {

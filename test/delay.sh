@@ -10,7 +10,8 @@ echo 'notice news by a0 at 0:00 home cafe radius 10 lifetime 96h says News' > no
 pairs() {
   awk -v stay="$1" -v every="$2" 'BEGIN {
     for (t = 0; t < 96 * 3600; t += every) {
-      rest = sprintf("at %d:%02d:%02d speed 1 route cafe wait %ds", t / 3600, t / 60 % 60, t % 60, stay)
+      start = sprintf("%d:%02d:%02d", t / 3600, t / 60 % 60, t % 60)
+      rest = "at " start " speed 1 route cafe wait " stay "s"
       print "walk a" t, rest
       print "walk b" t, rest
     }
