@@ -10,6 +10,17 @@
   receiver when the message arrives.
 - **Do phones agree on the time?** They're taken to, since the satellites that give them their
   position also give them the time. A phone with a slow clock, or one that lies, isn't simulated.
+- **Should a holder who is leaving make a notice less scarce?** They count in full until they're
+  out of the area, and a full phone turns down a copy that's only worth as much as its worst. So two
+  full phones that share a 15-minute notice both turn down the last copy of a 2-hour one, and it
+  dies. Holders could be weighed by their likely stay, or a tie could go to the later expiry.
+- **Does passing close to the home point count as reaching it?** Only the exact point does, so
+  nobody is ever late for a home that's set back from the street. It could be within some meters.
+- **Are whole seconds fine enough?** Someone who clips an area between two seconds isn't a visitor,
+  and places less than a second's walk apart slow a walker down: at 25 cm apart, to 0.25 m/s. Walks
+  could be followed between seconds, which would matter for maps with finely drawn bends.
+- **Who is named when the last holders lose a notice in the same second?** The one who set out
+  first, with their cause, even if another's phone dropped it. The report could name them all.
 
 ## Rules that must always hold
 1. A notice is never copied outside its area.
@@ -19,8 +30,9 @@
    holds more than it has room for, and drops no live notice while it has room.
 5. A phone that can hand something on does, and picks by how scarce the notice is nearby and how
    long the receiver is likely to stay.
-6. The report is true: nobody is listed as told who wasn't, nobody who was in the area is left out,
-   and a notice isn't said to have died while a phone in its area still had it.
+6. The report is true: nobody is listed as told who wasn't, nobody who was in the area at a
+   whole second is left out, and a notice isn't said to have died while a phone in its area still
+   had it.
 
 ## Other rules
 - The edge of an area is inside it. A notice is live from the second when it's posted, and no longer
@@ -36,9 +48,7 @@
   choice for a copy. They're still sent one if nobody else wants any, since they may have stopped.
 - A visitor is anyone but the poster who is in the area while the notice is live. Someone who's told
   stays told, even if their phone drops the notice.
-- Walkers are only seen at whole seconds, so one who crosses an area between two isn't a visitor.
-- If the last holders lose a notice in the same second, the report names the one who set out first.
-  One who leaves the area and drops the notice in the same second has carried it out.
+- A last holder who leaves the area and drops the notice in the same second has carried it out.
 - Someone who's already standing at the home point when a notice is posted hasn't arrived there, and
   so isn't late. Someone whose walk begins there has. So has someone whose street runs exactly over
   it, even without naming it. The time of an arrival is rounded up to a whole second.
@@ -49,3 +59,5 @@
   Each leg of a route is rounded up to a whole second. Over any stretch, they gain at most a second
   on their speed.
 - Names are single words, and no place can be called `wait`.
+- A notice's text is printed with single spaces, and with U+FFFD for each control character or
+  direction mark.

@@ -37,7 +37,7 @@ A walker is in time unless they reached the notice's home point before they were
 | `--seed N` | 1 | chooses which are lost or held up. The same seed gives the same report |
 
 It exits with 1 for a mistake in a file, 2 for a wrong option or a file that can't be read, and 3 if
-output was lost.
+output was lost. A closed pipe, as with `| head`, ends it quietly with 141.
 
 ## The files
 Each has one statement on a line. Blank lines, and lines that begin with `#`, are skipped.
@@ -88,9 +88,11 @@ A phone (src/phone.stet) knows the time, its own position and what it hears. Eac
 - Its beacon gives its true time, motion and notices. It asks for all that it lacks, except that a
   full phone only asks for news. A notice whose area it has left counts as room.
 - If there's a copy that it may send to a neighbor who wants it, it sends one, and no other is worth
-  more. The neighbors are those that it heard in this second, by a beacon newer than their last.
-- A copy's worth and the likely stay are just as described above. The nearby holders are the phones
-  heard in the last 30 seconds whose latest beacon had them holding the notice in its area.
+  more. The neighbors are those that it heard in this second, by a beacon newer than the last that
+  it remembers from them.
+- A copy's worth and the likely stay are just as described above, and it's worth nothing to someone
+  whose heading has taken them off the map. The nearby holders are the phones heard in the last 30
+  seconds whose latest beacon had them holding the notice in its area.
 
 These proofs stop at the phone. They don't show that it's given its true position, that what it
 sends arrives, or that people walk on as predicted.
@@ -110,15 +112,18 @@ live notice in each second.
 report's text, and that ties between receivers are spread out. On random towns, tests check:
 - With lost and late messages, the spec's three rules against where the walkers really were, and
   each outcome against a record of the whole run. That includes that whoever is named under "by" had
-  the notice and was in radio range, and who lost the last copy and how. The record can't show a
-  late copy that a full phone hands on and drops within a second, so with delays it's enough that
-  a giver was full and had been told.
-- On a perfect radio, what every phone holds and who is told, second by second, against a plain loop
-  over the same phones. With delays and no loss, that beacons arrive in time.
+  the notice and was in radio range, and who lost the last copy and how.
+- What every phone holds, and who is told by whom, second by second, against a plain loop over the
+  same phones. That's done with no radio, and again over the real one with losses and delays.
+- With delays and no loss, that beacons arrive in time.
 - That the printed report reads back as the outcomes.
+
+Other random tests check that the radio delivers each copy once, unchanged and from its sender, that
+walkers keep to their speed, and that just those who walk onto or over the home point reach it.
 
 **Checked as it runs:** a notice is posted inside its area while it's live, and only a visitor is
 told. A bug there, or an overflow or a bad index, stops the program, which isn't proved impossible.
 
 A city with 3,000 walkers and 100 notices takes about 6 seconds. Time grows with the square of how
 many phones are in range of each other: two minutes of 1,000 people on one spot takes about 20.
+Every second in which anyone is out is simulated, so a year of waiting takes about 4.
