@@ -95,6 +95,7 @@ pub fn Area.likely_stay(self, motion: Motion) -> Stay {
   // A straight line leaves a circle only once, so the second when it does can be found by halving.
   var inside = 0, outside = horizon
   while outside - inside > 1 {
+    // The second when they leave, or else the horizon, is after `inside` and by `outside`.
     invariant 0 <= inside < outside <= horizon
 
     middle = (inside + outside) / 2
