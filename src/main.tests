@@ -1,5 +1,6 @@
 // These tests run the real main on a simulated machine.
 import server/scenarios { CommandResult, run_command, start_command, write_file }
+import ./towns { numbered_places, straight_street }
 
 const map_text = "place museum 0 0\nplace cafe 20 0\nstreet museum cafe\n"
 
@@ -100,4 +101,103 @@ test "a reader that goes away ends the tool with 141" with scenarios {
     process.close_output()
     expect process.wait_for_exit(1m) == 141
   })
+}
+
+// Expects the whole report on a notice that the guard posts at 10:00, with no messages lost.
+fn expect_report(map: Str, people: Str, area: Str, range: Str, stdout: Str) {
+  with_tool(() => {
+    write_file("map", map)
+    write_file("walks", people)
+    write_file("notices", "notice door by guard at 10:00 {area} lifetime 1h says {garden_door}")
+    expect run_command("map walks notices --loss 0 --range {range}")
+      == CommandResult { stdout: "door: {garden_door}\n{stdout}\n" }
+  })
+}
+
+const garden_door = "Use the garden door."
+
+test "a cyclist is told in time, however finely the street is drawn" with scenarios {
+  map = each(straight_street(100, step: 100), "place p0 0 0\nplace p100 100 0\nstreet p0 p100")
+  people = """
+    walk guard at 10:00 speed 1 route p100 wait 30s
+    walk cyclist at 10:00 speed 5 route p0 p100
+    """
+  expect_report(map, people, "home p100 radius 50", range: "20", """
+    Posted by guard at 10:00:00, for 50 m around p100, until 11:00:00.
+    Died out early at 10:00:31, when guard finished walking with the last copy in the area.
+    1 visitor: 1 in time, 0 too late, 0 never told.
+
+    walker   entered   told      by     at home point  result
+    cyclist  10:00:10  10:00:16  guard  10:00:20       in time
+    """)
+}
+
+test "naming the places on the way doesn't slow a walker" with scenarios {
+  people = """
+    walk guard at 10:00 speed 1 route p10 wait 2m
+    walk ana at 10:00 speed 2 route p0 p10
+    walk bo at 10:01 speed 2 route {numbered_places(10)}
+    """
+  expect_report(straight_street(10, step: 700), people, "home p10 radius 70", range: "0.5", """
+    Posted by guard at 10:00:00, for 70 m around p10, until 11:00:00.
+    Died out early at 10:02:01, when guard finished walking with the last copy in the area.
+    2 visitors: 2 in time, 0 too late, 0 never told.
+
+    walker  entered   told      by     at home point  result
+    ana     10:00:00  10:00:35  guard  10:00:35       in time
+    bo      10:01:00  10:01:35  guard  10:01:35       in time
+    """)
+}
+
+test "the distance is taken from the end of the last wait" with scenarios {
+  people = """
+    walk guard at 10:00 speed 1 route p3 wait 1m
+    walk ana at 10:00 speed 2 route p0 p1 wait 10s p2 p3
+    """
+  expect_report(straight_street(3, step: 700), people, "home p3 radius 7", range: "0.5", """
+    Posted by guard at 10:00:00, for 7 m around p3, until 11:00:00.
+    Died out early at 10:01:01, when guard finished walking with the last copy in the area.
+    1 visitor: 1 in time, 0 too late, 0 never told.
+
+    walker  entered   told      by     at home point  result
+    ana     10:00:18  10:00:21  guard  10:00:21       in time
+    """)
+}
+
+test "a home point that's passed within a second makes a walker late" with scenarios {
+  people = """
+    walk guard at 10:00 speed 1 route p20 wait 1m
+    walk ana at 10:00 speed 1 route p0 p20
+    """
+  expect_report(straight_street(20, step: 25), people, "home p6 radius 4", range: "1", """
+    Posted by guard at 10:00:00, for 4 m around p6, until 11:00:00.
+    Died out early at 10:01:01, when guard finished walking with the last copy in the area.
+    1 visitor: 0 in time, 1 too late, 0 never told.
+
+    walker  entered   told      by     at home point  result
+    ana     10:00:00  10:00:04  guard  10:00:02       too late
+    """)
+}
+
+test "a walker who reaches several places in a second is at the last of them" with scenarios {
+  map = """
+    place west 0 0
+    place corner 19 0
+    place kerb 19 0.5
+    place door 19 1
+    place north 19 21
+    street west corner kerb door north
+    """
+  people = """
+    walk guard at 10:00 speed 1 route door wait 1m
+    walk ana at 10:00 speed 2 route west north
+    """
+  expect_report(map, people, "home door radius 0.25", range: "20", """
+    Posted by guard at 10:00:00, for 0.25 m around door, until 11:00:00.
+    Died out early at 10:01:01, when guard finished walking with the last copy in the area.
+    1 visitor: 1 in time, 0 too late, 0 never told.
+
+    walker  entered   told      by     at home point  result
+    ana     10:00:10  10:00:10  guard  10:00:10       in time
+    """)
 }

@@ -62,3 +62,12 @@ pub fn random_town(seed: Int) -> Scenario {
 
   scenario_of(map, people, notices)
 }
+
+// The names p0 to p`last`, in order.
+pub fn numbered_places(last: Int) -> Text { List.filled_by(last + 1, n => "p{n}").join(" ") }
+
+// The map of a street that runs east from p0 to p`last`, with a place every `step` centimeters.
+pub fn straight_street(last: Int, step: Int) -> Text {
+  places = List.filled_by(last + 1, n => "place p{n} {n * step}e-2 0\n")
+  "{places.join("")}street {numbered_places(last)}\n"
+}
