@@ -1,6 +1,7 @@
 import random
 import ./input { InvalidLine }
 import ./samples { at }
+import ./towns { numbered_places }
 
 const town = """
   place a 0 0
@@ -64,12 +65,143 @@ test "a walker keeps to their speed, however the places are spaced" (seed: Int) 
   xs = List.filled_by(walk.end() + 1, now => walk.position(now)?.x else panic("they're out"))
   expect xs.is_sorted() and xs.last() == map.point(last).x
 
-  // Rounding to whole seconds can gain them a second in all, and lose them one at each place.
+  // Rounding to whole seconds can gain them a second in all.
   for early, from in xs {
     for seconds, to in xs[early..] { expect to - from <= speed * (seconds + 1) }
   }
 
-  expect walk.end() <= map.point(last).x / speed + places
+  expect walk.end() == map.point(last).x.ceil_div(speed)
+}
+
+// The places of one street, which heads east, north or in between. Some are on the same spot, some
+// in clusters and some far apart.
+fn random_bends(edit rng: random.Rng) -> List<Point> {
+  var points: List<Point> = [at(0)], x = 0, y = 0
+  for _ in 0..rng.between(1, 30) {
+    reach = rng.choice([2, 30, 100, 2000]) else panic("there are some")
+    x += rng.below(reach)
+    y += rng.below(reach)
+    points.push(Point { x, y })
+  }
+
+  points
+}
+
+// A walk from 0:00 on a street through these points, which are called p0, p1 and so on.
+fn walk_among(points: [Point], speed: Int, route: Str) -> Walk {
+  var map = ""
+  for n, point in points { map.add("place p{n} {point.x}e-2 {point.y}e-2\n") }
+  map.add("street {numbered_places(points.size - 1)}")
+  parse("walk ann at 0:00 speed {speed}e-2 route {route}", streets.parse(map))[0]
+}
+
+// In whole centimeters, rounded down. This doesn't share the program's geometry.
+fn gap(from: Point, to: Point) -> Int { ((to.x - from.x).pow(2) + (to.y - from.y).pow(2)).isqrt() }
+
+test "a straight street takes as long, whichever places are drawn or named" (seed: Int) {
+  var rng = random.new(seed), points: List<Point> = [at(0)], route = "p0", along = 0
+  (east, north) = rng.choice([(1, 0), (0, -1), (3, 4), (-12, 5)]) else panic("there are some")
+  (last, speed) = (rng.between(1, 60), rng.between(1, 1500))
+  for n in 1..=last {
+    along += rng.below(if rng.below(4) == 0 { 1000 } else { 30 })
+    points.push(Point { x: along * east, y: along * north })
+    if n == last or rng.below(2) == 0 { route.add(" p{n}") }
+  }
+
+  plain = walk_among([points[0], points[last]], speed, "p0 p1")
+  expect walk_among(points, speed, each("p0 p{last}", route, numbered_places(last))).end()
+    == plain.end()
+}
+
+test "a walker is on their route, never ahead of their speed and at most a second behind" (
+  seed: Int,
+) {
+  var rng = random.new(seed)
+  (points, speed) = (random_bends(edit rng), rng.between(20, 1500))
+  walk = walk_among(points, speed, each("p0 p{points.size - 1}", numbered_places(points.size - 1)))
+  for now in 0..=walk.end() {
+    here = walk.position(now) else panic("they're out")
+    passed = points.filter(point => point.x + point.y <= here.x + here.y)
+    from = passed[passed.size - 1]
+    to = points.get(passed.size) else from
+
+    // A position is in whole centimeters too, so it can be up to one short in each direction.
+    (east, north) = (to.x - from.x, to.y - from.y)
+    expect from.x <= here.x <= to.x and from.y <= here.y <= to.y
+    expect ((here.x - from.x) * north - (here.y - from.y) * east).abs() <= max(east, north)
+
+    var walked = gap(from, here)
+    for n in 1..passed.size { walked += gap(passed[n - 1], passed[n]) }
+    expect speed * (now - 1) - 2 <= walked <= speed * now
+  }
+
+  expect walk.position(walk.end()) == points.last()
+}
+
+// The rules of a walk, followed a second at a time along one street.
+type PlainWalk {
+  speed: Int,
+  place: Int,
+  positions: List<Point>,  // one for each second so far
+  arrivals: List<(Int, Point)>,
+  spare: Int = 0,  // how much further they could have gone by the latest second
+}
+
+fn PlainWalk.step_to(edit self, next: Int, points: [Point]) {
+  (from, to) = (points[@place], points[next])
+  @place = next
+
+  var seconds = 0
+  @spare -= gap(from, to)
+  while @spare < 0 {
+    @spare += @speed
+    seconds += 1
+  }
+
+  for second in 1..=seconds {
+    (east, north) = ((to.x - from.x) * second / seconds, (to.y - from.y) * second / seconds)
+    @positions.push(Point { x: from.x + east, y: from.y + north })
+  }
+
+  now = @positions.size - 1
+  @positions[now] = to
+  if to != from { @arrivals.push((now, to)) }
+}
+
+test "a walk with turns and waits matches one that's followed second by second" (seed: Int) {
+  var rng = random.new(seed)
+  (points, speed) = (random_bends(edit rng), rng.between(20, 1500))
+  place = rng.below(points.size)
+  var plain = PlainWalk { speed, place, positions: [points[place]], arrivals: [(0, points[place])] }
+  var route = "p{place}"
+  for _ in 0..rng.below(10) {
+    if rng.below(3) == 0 {
+      pause = rng.below(3)
+      route.add(" wait {pause}s")
+      plain.positions.grow_by(pause, points[plain.place])
+      plain.spare = 0
+    } else {
+      goal = rng.below(points.size)
+      route.add(" p{goal}")
+      while plain.place != goal {
+        plain.step_to(plain.place + (goal - plain.place).sign(), points)
+      }
+    }
+  }
+
+  walk = walk_among(points, speed, route)
+  expect walk.end() == plain.positions.size - 1
+  for now, position in plain.positions { expect walk.position(now) == position }
+
+  // Every place counts as reached in its second, whether or not the walker is seen there.
+  span = each(1, 1000)
+  for point in points {
+    start = rng.below(plain.positions.size)
+    end = start + span
+    first =
+      plain.arrivals.first_where(((time, reached)) => reached == point and start <= time < end)
+    expect walk.first_arrival(point, start, end) == first?.0
+  }
 }
 
 test "the middle of the longest street is reached at half time, on the slowest walk" {
