@@ -16,9 +16,7 @@
   dies. Holders could be weighed by their likely stay, or a tie could go to the later expiry.
 - **Does passing close to the home point count as reaching it?** Only the exact point does, so
   nobody is ever late for a home that's set back from the street. It could be within some meters.
-- **Are whole seconds fine enough?** Someone who clips an area between two seconds isn't a visitor,
-  and places less than a second's walk apart slow a walker down: at 25 cm apart, to 0.25 m/s. Walks
-  could be followed between seconds, which would matter for maps with finely drawn bends.
+- **Are whole seconds fine enough?** Someone who clips an area between two seconds isn't a visitor.
 - **Who is named when the last holders lose a notice in the same second?** The one who set out
   first, with their cause, even if another's phone dropped it. The report could name them all.
 
@@ -33,6 +31,11 @@
 6. The report is true: nobody is listed as told who wasn't, nobody who was in the area at a
    whole second is left out, and a notice isn't said to have died while a phone in its area still
    had it.
+7. Adding places along a straight street, or naming on a route the places that it already passes,
+   never changes how long a walk takes, apart from the rounding of lengths to centimeters.
+8. In every second a walker is on their route, never ahead of where their speed would have them,
+   and at most a second behind it, to within that same rounding. That's reckoned from the start of
+   the walk, or the end of the last wait.
 
 ## Other rules
 - The edge of an area is inside it. A notice is live from the second when it's posted, and no longer
@@ -55,9 +58,7 @@
 - Streets only meet at places that they share, and can be walked either way.
 - Lengths are exact to the centimeter, up to 10,000 km. Times are whole seconds, up to about 31
   years, and the hours go on past 24.
-- A walker takes at least a second to get from one place to the next, and doesn't make up the time.
-  Each leg of a route is rounded up to a whole second. Over any stretch, they gain at most a second
-  on their speed.
+- The street between two places is measured in whole centimeters, rounded down.
 - Names are single words, and no place can be called `wait`.
 - A notice's text is printed with single spaces, and with U+FFFD for each control character or
   direction mark.

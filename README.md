@@ -17,13 +17,13 @@ The report has a section for each notice. This is the first:
     walker    entered   told      by        at home point  result
     ana       10:01:07  10:02:07  guard     10:03:24       in time
     chen      10:05:12  10:13:25  dara      10:13:41       in time
-    bruno     10:05:31  10:07:59  ana       10:08:13       in time
+    bruno     10:05:31  10:07:58  ana       10:08:12       in time
     ferryman  10:05:37  10:08:29  ana       10:08:45       in time
-    dara      10:09:10  10:09:56  ferryman  10:11:13       in time
+    dara      10:09:10  10:09:54  ferryman  10:11:13       in time
     emil      10:09:32  -         -         -              never told
     goran     10:15:13  10:16:31  dara      10:18:07       in time
-    farah     10:15:25  10:20:06  goran     10:20:23       in time
-    hana      10:22:31  -         -         10:25:13       never told
+    farah     10:15:25  10:20:05  goran     10:20:23       in time
+    hana      10:22:31  -         -         10:25:12       never told
     ivo       10:31:16  -         -         10:33:29       never told
 
 A walker is in time unless they reached the notice's home point before they were told.
@@ -54,6 +54,12 @@ places to the next. A place comes before the streets that use it.
 walker's phone is on from the start of the walk to its end.
 
     walk guard at 10:00 speed 1.2 route museum wait 1m station
+
+A place is reached after the distance to it divided by the speed, rounded up to a whole second,
+whether the route names it or only passes it. The distance is taken from the start of the walk, or
+from the end of the last wait, even one of `0s`. Between places, the walker moves evenly. If they
+reach several in one second they're at the last, but any of them can be a home point that makes them
+late.
 
 **A notice** is posted by a walker who is in its area at that time.
 
@@ -118,8 +124,12 @@ report's text, and that ties between receivers are spread out. On random towns, 
 - With delays and no loss, that beacons arrive in time.
 - That the printed report reads back as the outcomes.
 
-Other random tests check that the radio delivers each copy once, unchanged and from its sender, that
-walkers keep to their speed, and that just those who walk onto or over the home point reach it.
+Other random tests check:
+- That the radio delivers each copy once, unchanged and from its sender.
+- That a straight street takes as long whichever places are drawn or named, and that a walker is on
+  their route, never ahead of their speed and at most a second behind it.
+- Each position and arrival on a walk with turns and waits, against a plain second-by-second one.
+- That just those who walk onto or over the home point reach it.
 
 **Checked as it runs:** a notice is posted inside its area while it's live, and only a visitor is
 told. A bug there, or an overflow or a bad index, stops the program, which isn't proved impossible.

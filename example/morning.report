@@ -6,13 +6,13 @@ Died out early at 10:22:49, when farah carried the last copy out of the area.
 walker    entered   told      by        at home point  result
 ana       10:01:07  10:02:07  guard     10:03:24       in time
 chen      10:05:12  10:13:25  dara      10:13:41       in time
-bruno     10:05:31  10:07:59  ana       10:08:13       in time
+bruno     10:05:31  10:07:58  ana       10:08:12       in time
 ferryman  10:05:37  10:08:29  ana       10:08:45       in time
-dara      10:09:10  10:09:56  ferryman  10:11:13       in time
+dara      10:09:10  10:09:54  ferryman  10:11:13       in time
 emil      10:09:32  -         -         -              never told
 goran     10:15:13  10:16:31  dara      10:18:07       in time
-farah     10:15:25  10:20:06  goran     10:20:23       in time
-hana      10:22:31  -         -         10:25:13       never told
+farah     10:15:25  10:20:05  goran     10:20:23       in time
+hana      10:22:31  -         -         10:25:12       never told
 ivo       10:31:16  -         -         10:33:29       never told
 
 ferry: The 10:15 ferry is canceled.
@@ -21,7 +21,7 @@ Died out at 10:12:00, when its lifetime ended.
 5 visitors: 3 in time, 0 too late, 2 never told.
 
 walker  entered   told      by        at home point  result
-ana     10:04:00  10:07:59  bruno     -              in time
+ana     10:04:00  10:07:58  bruno     -              in time
 bruno   10:04:00  10:04:45  ferryman  10:04:59       in time
 emil    10:09:44  -         -         10:10:57       never told
 dara    10:10:42  10:10:58  bruno     -              in time

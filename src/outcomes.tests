@@ -64,9 +64,10 @@ test "the home point is reached by whoever walks onto or over it, and by nobody 
     place home {aside * north}e-2 {-aside * east}e-2
     street a b
     """
+  speed = rng.between(50, 900)
   people = """
     walk ann at 0:00 speed 1 route home wait 1m
-    walk bo  at 0:00:05 speed {rng.between(50, 900)}e-2 route a b wait 3s a b
+    walk bo  at 0:00:05 speed {speed}e-2 route a b wait 3s a b
     """
   (posted, lifetime) = (rng.below(20), rng.between(1, 60))
   notice =
@@ -77,9 +78,14 @@ test "the home point is reached by whoever walks onto or over it, and by nobody 
     scenario.walks[1].position(now).map(point => (point.x * east + point.y * north).sign())
   })
 
+  // On a short street he can turn at a and be back at b in the same second, so he isn't seen at a.
+  length = ((a - b).pow(2) * (east * east + north * north) * 10_000).isqrt()
+  turn = 5 + 3 + 2 * length.ceil_div(speed)
   arrivals = List.filled_by(lifetime, age => posted + age).filter(now => {
     side = sides[now] else return false
-    if sides[now - 1] is some(before) { before != 0 and side != before } else { side == 0 }
+    before = sides[now - 1] else return side == 0
+    midway = if now == turn { a.sign() } else { before }
+    (before != 0 and midway != before) or (midway != 0 and side != midway)
   })
 
   visit = simulate(scenario, 1, Conditions { range: 1 })[0].visits.values().first()

@@ -7,7 +7,7 @@ import ./streets { StreetMap, wait_word }
 data Waypoint { time: Second, point: Point }
 
 // A walker goes in a straight line from each waypoint to the next, and their phone is on from the
-// first to the last.
+// first to the last. Several may be reached in the same second, and the walker is then at the last.
 pub type Walk { pub readonly name: Text, waypoints: List<Waypoint> } where waypoints.size > 0
 
 pub fn Walk.start(self) -> Second { @waypoints[0].time }
@@ -17,11 +17,11 @@ fn Walk.last(self) -> Waypoint { @waypoints[@waypoints.size - 1] }
 // None if the walk hasn't begun, or is over.
 pub fn Walk.position(self, now: Second) -> Point? {
   if not @start() <= now <= @end() { return none }
-  next = @waypoints.partition_point(waypoint => waypoint.time < now)
-  to = @waypoints[next]
-  if to.time == now { return to.point }
-
+  next = @waypoints.partition_point(waypoint => waypoint.time <= now)
   from = @waypoints[next - 1]
+  if from.time == now { return from.point }
+
+  to = @waypoints[next]
   (elapsed, span) = (now - from.time, to.time - from.time)
   Point {
     x: from.point.x + (to.point.x - from.point.x) * elapsed / span,
@@ -71,15 +71,19 @@ pub fn parse(text: Str, map: StreetMap) -> List<Walk> {
   walks
 }
 
+// How far a walker has come since their walk began, or since their last wait ended.
+data Stretch { departure: Second, covered: Int = 0 }
+
 fn Walk.follow(edit self, origin: Str, route: [Str], speed: Length, map: StreetMap) {
-  var place = origin, at = 0
+  var place = origin, at = 0, stretch = Stretch { departure: @end() }
   while at < route.size {
     if route[at] == wait_word {
       pause = route.get(at + 1) else fail invalid("expected a length of time after {wait_word}")
       @wait(input.whole_seconds(pause))
+      stretch = Stretch { departure: @end() }
       at += 2
     } else {
-      @go(map.way(place, route[at]), speed)
+      @go(map.way(place, route[at]), speed, edit stretch)
       place = route[at]
       at += 1
     }
@@ -91,21 +95,11 @@ fn Walk.wait(edit self, seconds: Second) {
   @waypoints.push(waypoint)
 }
 
-// Each place is reached on a whole second of its own, so that nobody passes one unseen. Times are
-// rounded from the departure, so that the rounding doesn't add up.
-fn Walk.go(edit self, way: [Point], speed: Length) {
-  var departure = @end(), covered = 0
+// Each time is rounded up from the start of the stretch, so that the rounding doesn't add up.
+fn Walk.go(edit self, way: [Point], speed: Length, edit stretch: Stretch) {
   for point in way {
-    if point == @last().point { continue }
-    covered += @last().point.distance(point)
-    due = input.later(departure, covered.ceil_div(speed))
-    time = max(due, input.later(@end(), 1))
+    stretch.covered += @last().point.distance(point)
+    time = input.later(stretch.departure, stretch.covered.ceil_div(speed))
     @waypoints.push(Waypoint { time, point })
-
-    // Someone who was held up sets out afresh, or they'd rush to make up the time.
-    if time > due {
-      departure = time
-      covered = 0
-    }
   }
 }

@@ -28,21 +28,27 @@ test "a walker follows the streets, waits and goes on" {
   expect walk.position(160) == at(20)
 }
 
-test "a walker is seen at every place on the way, at any speed" {
-  walk = walk_of("a c", speed: each("0.3", "1.4", "7", "10000000"))
-  var seen = List<Point?>()
-  for now in walk.start()..=walk.end() { seen.push(walk.position(now)) }
-  expect seen.has(at(10)) and seen.has(Point { x: 1010, y: 0 }) and seen.has(at(20))
+test "a walker reaches every place on the way, at any speed" {
+  (speed, times) = each(
+    ("0.3", [94, 94, 127]),
+    ("1.4", [68, 68, 75]),
+    ("7", [62, 62, 63]),
+    ("10000000", [61, 61, 61]),
+  )
+  walk = walk_of("a c", speed)
+  for n, place in [at(10), Point { x: 1010, y: 0 }, at(20)] {
+    expect walk.first_arrival(place, 0, 1000) == times[n]
+  }
 }
 
-test "a walker who was held up by close places doesn't rush afterwards" {
+test "close places don't hold a walker up, or make them rush afterwards" {
   var map = "place p0 0 0\nplace far 80 0\n"
   for n in 1..=60 { map.add("place p{n} {n}e-1 0\nstreet p{n - 1} p{n}\n") }
   map.add("street p60 far")
 
   walk = parse("walk ann at 0:00 speed 2 route p0 far", streets.parse(map))[0]
-  expect walk.position(60) == at(6) and walk.position(61) == at(8)
-  expect walk.end() == 97
+  expect walk.position(3) == at(6) and walk.position(4) == at(8)
+  expect walk.end() == 40
 }
 
 // A map of one straight street, from p0 eastwards. Its places come in clusters and far apart.
