@@ -1,24 +1,10 @@
 # Notes
 
 ## Open questions about the spec
-- **What is "in time"?** Taken to mean no later than the walker's first arrival at the notice's home
-  point, where the news would have saved them the trip. Someone who never arrives there while the
-  notice lives is in time if they're told at all.
-- **When has a notice "died out"?** Taken to be when its area lost its last copy for good. A copy
-  that's carried out and back in revives the notice, so that only counts as a gap.
-- **Who has to be inside the area for a copy?** Both phones: the giver when it sends, and the
-  receiver when the message arrives.
-- **Do phones agree on the time?** They're taken to, since the satellites that give them their
-  position also give them the time. A phone with a slow clock, or one that lies, isn't simulated.
-- **Should a holder who is leaving make a notice less scarce?** They count in full until they're
-  out of the area, and a full phone turns down a copy that's only worth as much as its worst. So two
-  full phones that share a 15-minute notice both turn down the last copy of a 2-hour one, and it
-  dies. Holders could be weighed by their likely stay, or a tie could go to the later expiry.
-- **Does passing close to the home point count as reaching it?** Only the exact point does, so
-  nobody is ever late for a home that's set back from the street. It could be within some meters.
-- **Are whole seconds fine enough?** Someone who clips an area between two seconds isn't a visitor.
-- **Who is named when the last holders lose a notice in the same second?** The one who set out
-  first, with their cause, even if another's phone dropped it. The report could name them all.
+- **When is a home reached that a street runs exactly over, without listing it?** It isn't taken to
+  be one of the walk's places, so it's reached when the walker, moving evenly between the street's
+  own places, gets there. That can be a second later than if the street listed it: 60 m along a
+  100 m street, at speed 1.2, is reached after 51 seconds and not 50.
 
 ## Rules that must always hold
 1. A notice is never copied outside its area.
@@ -38,6 +24,13 @@
    the walk, or the end of the last wait.
 
 ## Other rules
+- "In time" means no later than the walker's first arrival at the notice's home point. Someone who
+  never arrives there while the notice lives is in time if they're told at all.
+- A notice has "died out" when its area lost its last copy for good. A copy that's carried out and
+  back in revives the notice, so that only counts as a gap.
+- Both phones have to be inside the area for a copy: the giver when it sends, and the receiver when
+  the message arrives.
+- Phones agree on the time. One with a slow clock, or one that lies, isn't simulated.
 - The edge of an area is inside it. A notice is live from the second when it's posted, and no longer
   in the second when it expires.
 - A phone keeps a notice after leaving its area, until it expires or the room is needed.
@@ -46,16 +39,25 @@
 - Among notices whose areas it has left, or that are worth the same, a phone drops the one that
   expires soonest. But a new copy only pushes out one whose area it's in by being worth more.
 - A nearby holder is a phone that was heard in the last 30 seconds, holding the notice in its area.
+- A holder who is leaving counts in full until they're out of the area, and a full phone turns down
+  a copy that's worth only as much as its worst, even if that's the last copy.
 - Range is judged when a message is sent, so a delayed one can arrive after the phones have parted.
 - A neighbor whose late beacon was sent in the area, but who should have left by now, is the last
   choice for a copy. They're still sent one if nobody else wants any, since they may have stopped.
 - A visitor is anyone but the poster who is in the area while the notice is live. Someone who's told
   stays told, even if their phone drops the notice.
+- Phones are looked at once a second. Someone who clips an area between two seconds isn't a visitor,
+  even if they pass its home point.
+- Of the last holders who lose a notice in the same second, the one who set out first is named, with
+  their cause.
 - A last holder who leaves the area and drops the notice in the same second has carried it out.
+- Only the exact home point counts as reached.
 - Someone who's already standing at the home point when a notice is posted hasn't arrived there, and
   so isn't late. Someone whose walk begins there has. So has someone whose street runs exactly over
   it, even without naming it. The time of an arrival is rounded up to a whole second.
 - Streets only meet at places that they share, and can be walked either way.
+- Where two ways are equally short, either may be walked, but the same files always give the same
+  one.
 - Lengths are exact to the centimeter, up to 10,000 km. Times are whole seconds, up to about 31
   years, and the hours go on past 24.
 - The street between two places is measured in whole centimeters, rounded down.

@@ -26,7 +26,9 @@ The report has a section for each notice. This is the first:
     hana      10:22:31  -         -         10:25:12       never told
     ivo       10:31:16  -         -         10:33:29       never told
 
-A walker is in time unless they reached the notice's home point before they were told.
+A walker is in time unless they reached the notice's home point before they were told. Only
+the exact point counts, so **nobody is late for a home that their walk only passes near.** A home
+belongs on a street, at the door.
 
 | Option | Default | |
 |-|-|-|
@@ -54,6 +56,9 @@ places to the next. A place comes before the streets that use it.
 walker's phone is on from the start of the walk to its end.
 
     walk guard at 10:00 speed 1.2 route museum wait 1m station
+
+Where two ways are equally short, either may be walked, but the same files always give the same one.
+To choose between them, name a place on the route that's only on the one that you want.
 
 A place is reached after the distance to it divided by the speed, rounded up to a whole second,
 whether the route names it or only passes it. The distance is taken from the start of the walk, or

@@ -201,3 +201,19 @@ test "a walker who reaches several places in a second is at the last of them" wi
     ana     10:00:10  10:00:10  guard  10:00:10       in time
     """)
 }
+
+test "nobody is late for a home that their walk only passes near" with scenarios {
+  map = "place west 0 0\nplace east 200 0\nplace museum 100 3\nstreet west east"
+  people = """
+    walk guard at 10:00 speed 1 route east wait 1h
+    walk ana at 10:00 speed 1 route west east
+    """
+  expect_report(map, people, "home museum radius 150", range: "20", """
+    Posted by guard at 10:00:00, for 150 m around museum, until 11:00:00.
+    Died out at 11:00:00, when its lifetime ended.
+    1 visitor: 1 in time, 0 too late, 0 never told.
+
+    walker  entered   told      by     at home point  result
+    ana     10:00:00  10:03:00  guard  -              in time
+    """)
+}

@@ -2,7 +2,7 @@ import random
 import ./input { clock_text }
 import ./postings { Posting }
 import ./radio { Percent }
-import ./towns { are_within, on_the_road, random_town, scenario_of }
+import ./towns { are_within, on_the_road, random_town, scenario_of, straight_street }
 
 const moved = "notice moved by ann at 0:00:10 home museum radius 100 lifetime 5m says Moved"
 
@@ -90,6 +90,17 @@ test "the home point is reached by whoever walks onto or over it, and by nobody 
 
   visit = simulate(scenario, 1, Conditions { range: 1 })[0].visits.values().first()
   expect visit?.reached_home == if aside == 0 { arrivals.first() } else { none }
+}
+
+test "someone who passes through an area between two seconds isn't a visitor" {
+  people = """
+    walk ann at 0:00 speed 1 route p5 wait 1m
+    walk bo  at 0:00 speed 3 route p0 p10
+    walk cy  at 0:00 speed 2.5 route p0 p10
+    """
+  notice = "notice small by ann at 0:00 home p5 radius 0.5 lifetime 1m says Small"
+  scenario = scenario_of(straight_street(10, step: 100), people, notice)
+  expect simulate(scenario, 8, Conditions { range: 1000 })[0].visits.keys() == [PhoneId(2)]
 }
 
 test "a notice dies when its last holder leaves or stops, unless it expires first" {

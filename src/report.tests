@@ -135,3 +135,9 @@ test "a name or a text can't send control codes to the terminal" {
 }
 
 expect report_of("", "") == "No notices were posted.\n"
+
+test "a direction mark in a notice's text is printed as U+FFFD" {
+  mark = each("\u{200e}", "\u{200f}", "\u{202e}", "\u{61c}")
+  people = "walk ann at 0:00 speed 1 route museum"
+  expect report_of(people, "{moved} a{mark}b").contains(" a\u{fffd}b\n")
+}

@@ -216,6 +216,25 @@ test "the middle of the longest street is reached at half time, on the slowest w
   expect walk.first_arrival(at(0), 0, walk.end()) == walk.end().ceil_div(2)
 }
 
+test "the same files give the same one of two equal ways, and naming a place chooses" {
+  block = "place a 0 0\nplace b 10 0\nplace c 10 10\nplace d 0 10\nstreet a b c d a"
+  walk = "walk ann at 0:00 speed 1 route"
+  (b, d) = (at(10), Point { x: 0, y: 1000 })
+  either = parse("{walk} a c", streets.parse(block))[0]
+  expect either.position(10) == b or either.position(10) == d
+  expect either == parse("{walk} a c", streets.parse(block))[0]
+
+  (name, corner) = each(("b", b), ("d", d))
+  chosen = parse("{walk} a {name} c", streets.parse(block))[0]
+  expect chosen.position(10) == corner and chosen.end() == either.end()
+}
+
+test "a point that the street doesn't list is reached when the walker is seen to get there" {
+  map = streets.parse("place a 0 0\nplace b 100 0\nstreet a b")
+  walk = parse("walk ann at 0:00 speed 1.2 route a b", map)[0]
+  expect walk.position(50) == Point { x: 5952, y: 0 } and walk.first_arrival(at(60), 0, 99) == 51
+}
+
 test "a walk with one place lasts a second" {
   walk = walk_of(each("b", "b b", "b wait 0s", "b also_b"))
   expect walk.end() == 60 and walk.position(60) == at(10)
