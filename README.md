@@ -119,8 +119,13 @@ It's also proved that a verdict follows from the times when the walker was told 
 point. Finding those times, who told them and the gaps is only tested, and so is looking at each
 live notice in each second.
 
-**Also only tested:** the radio, the loop that drives the phones, the walks, reading the files, the
-report's text, and that ties between receivers are spread out. On random towns, tests check:
+**Proved of each leg of a route** that's accepted, from one named place to the next: its places are
+reached in order, never sooner than the speed allows and less than a second later, counting the
+distance already covered. Measuring streets, finding the way, carrying the distance between legs,
+starting afresh after a wait, and where the walker is in each second are only tested.
+
+**Also only tested:** the radio, the loop that drives the phones, reading the files, the report's
+text, and that ties between receivers are spread out. On random towns, tests check:
 - With lost and late messages, the spec's three rules against where the walkers really were, and
   each outcome against a record of the whole run. That includes that whoever is named under "by" had
   the notice and was in radio range, and who lost the last copy and how.

@@ -97,9 +97,38 @@ fn Walk.wait(edit self, seconds: Second) {
 
 // Each time is rounded up from the start of the stretch, so that the rounding doesn't add up.
 fn Walk.go(edit self, way: [Point], speed: Length, edit stretch: Stretch) {
+  spec first = (old @waypoints).size
+  spec origin = (old @last()).point
+
+  // Each place is reached in turn, never sooner than the speed allows and under a second later.
+  claim if succeeds {
+    every n in 0..way.size {
+      reached = @waypoints[first + n]
+      seconds = reached.time - old stretch.departure
+      distance = old stretch.covered + length_of(origin, way, n + 1)
+      reached.point == way[n] and speed * (seconds - 1) < distance <= speed * seconds
+    }
+  }
+
+  // The next leg carries on from there.
+  claim if succeeds {
+    @waypoints.size == first + way.size
+      and stretch.departure == old stretch.departure
+      and stretch.covered == old stretch.covered + length_of(origin, way, way.size)
+  }
+
   for point in way {
     stretch.covered += @last().point.distance(point)
     time = input.later(stretch.departure, stretch.covered.ceil_div(speed))
     @waypoints.push(Waypoint { time, point })
   }
+}
+
+// How far it is from the origin through the first `count` places.
+spec fn length_of(origin: Point, way: [Point], count: Int) -> Int {
+  require 0 <= count <= way.size
+
+  if count == 0 { return 0 }
+  previous = if count == 1 { origin } else { way[count - 2] }
+  length_of(origin, way, count - 1) + previous.distance(way[count - 1])
 }
