@@ -1,10 +1,7 @@
 # Notes
 
 ## Open questions about the spec
-- **When is a home reached that a street runs exactly over, without listing it?** It isn't taken to
-  be one of the walk's places, so it's reached when the walker, moving evenly between the street's
-  own places, gets there. That can be a second later than if the street listed it: 60 m along a
-  100 m street, at speed 1.2, is reached after 51 seconds and not 50.
+None.
 
 ## Rules that must always hold
 1. A notice is never copied outside its area.
@@ -22,10 +19,17 @@
 8. In every second a walker is on their route, never ahead of where their speed would have them,
    and at most a second behind it, to within that same rounding. That's reckoned from the start of
    the walk, or the end of the last wait.
+9. A phone never goes back: once told a version, it never holds, sends or shows an older one,
+   however late messages arrive. Posting counts as being told.
+10. A phone holds at most one version of a notice, and swapping versions never costs it another
+    notice. A swap isn't a drop, so rule 4 doesn't stand in its way.
+11. Every rule about notices holds for each version, including a withdrawal, and no update or
+    withdrawal changes the area or the expiry.
 
 ## Other rules
 - "In time" means no later than the walker's first arrival at the notice's home point. Someone who
-  never arrives there while the notice lives is in time if they're told at all.
+  doesn't arrive there in a section's seconds is in time if they're told in them at all, and is
+  never misled.
 - A notice has "died out" when its area lost its last copy for good. A copy that's carried out and
   back in revives the notice, so that only counts as a gap.
 - Both phones have to be inside the area for a copy: the giver when it sends, and the receiver when
@@ -38,23 +42,32 @@
 - A full phone isn't sent a notice that it has given up, until its beacon says that it has room.
 - Among notices whose areas it has left, or that are worth the same, a phone drops the one that
   expires soonest. But a new copy only pushes out one whose area it's in by being worth more.
-- A nearby holder is a phone that was heard in the last 30 seconds, holding the notice in its area.
+- A nearby holder is a phone that was heard in the last 30 seconds, holding that version or a later
+  one in its area.
+- What's posted in the same second is posted in the order of the file's lines, whatever the order of
+  the report's sections.
+- A copy that's already on its way still arrives after its sender has been told a newer version.
+- Versions go by their numbers, and not their words. Someone can be misled by an older version that
+  says the same as this one.
 - A holder who is leaving counts in full until they're out of the area, and a full phone turns down
   a copy that's worth only as much as its worst, even if that's the last copy.
 - Range is judged when a message is sent, so a delayed one can arrive after the phones have parted.
 - A neighbor whose late beacon was sent in the area, but who should have left by now, is the last
   choice for a copy. They're still sent one if nobody else wants any, since they may have stopped.
-- A visitor is anyone but the poster who is in the area while the notice is live. Someone who's told
-  stays told, even if their phone drops the notice.
+- A visitor is anyone but that version's poster who is in the area in its section's seconds. Someone
+  who's told stays told, even if their phone drops the notice.
 - Phones are looked at once a second. Someone who clips an area between two seconds isn't a visitor,
   even if they pass its home point.
 - Of the last holders who lose a notice in the same second, the one who set out first is named, with
   their cause.
 - A last holder who leaves the area and drops the notice in the same second has carried it out.
 - Only the exact home point counts as reached.
-- Someone who's already standing at the home point when a notice is posted hasn't arrived there, and
+- Someone who's already standing at the home point when a version is posted hasn't arrived there, and
   so isn't late. Someone whose walk begins there has. So has someone whose street runs exactly over
   it, even without naming it. The time of an arrival is rounded up to a whole second.
+- A home that a street runs over without listing it is reached when the walker, moving evenly
+  between the street's own places, gets there. That can be a second later than if the street listed
+  it: 60 m along a 100 m street, at speed 1.2, is reached after 51 seconds and not 50.
 - Streets only meet at places that they share, and can be walked either way.
 - Where two ways are equally short, either may be walked, but the same files always give the same
   one.
