@@ -56,7 +56,7 @@ fn totals(visits: [Visit]) -> Text {
   if visits.is_empty() { return "Nobody else was in its area." }
 
   counts = Verdict.all.map(verdict => {
-    "{visits.count(visit => visit.verdict() == verdict)} {verdict.text}"
+    "{visits.count(visit => visit.verdict() == verdict).with_commas()} {verdict.text}"
   })
 
   "{visits.size.with_noun("visitor", "visitors")}: {counts.join(", ")}."

@@ -124,6 +124,14 @@ test "the outcomes of a random town can be read back from its report" (seed: Int
   }
 }
 
+test "every count in a totals line has commas" {
+  told = outcomes.Told { time: 5, by: PhoneId(0) }
+  visits = List.filled(1173, Visit { entered: 0, told })
+    + List.filled(1000, Visit { entered: 0, reached_home: 4, told })
+    + List.filled(2001, Visit { entered: 0 })
+  expect totals(visits) == "4,174 visitors: 1,173 in time, 1,000 too late, 2,001 never told."
+}
+
 test "a gap of one second is reported" {
   people = "walk ann at 0:00 speed 100 route museum east museum wait 5m"
   expect report_of(people).contains("Missing from its area for 1s in all")
