@@ -38,6 +38,12 @@ pub fn Memory.add(edit self, take notice: Notice, position: Point, worth: fn(Not
   @notices.push(notice)
 }
 
+// Puts the notice in the place of the version that's held.
+pub fn Memory.swap_version(edit self, take notice: Notice) {
+  index = @notices.find_where(held => held.id == notice.id) else panic("a version is held")
+  @notices[index] = notice
+}
+
 // A phone that had left the area of any of its notices still has all those whose areas it's in.
 pub spec fn drops_left_areas_first(before: [Notice], after: [Notice], position: Point) -> Bool {
   if any held in before { not held.area.contains(position) } {

@@ -1,6 +1,6 @@
 // What a phone knows of the phones around it, all of which comes from their beacons.
 import ./geometry { Motion }
-import ./notice { Notice, NoticeId, Second }
+import ./notice { Notice, NoticeId, Second, Version }
 
 // A phone that has gone out of range is counted as a holder for this many seconds, since it's
 // still close by.
@@ -13,15 +13,21 @@ pub data Beacon {
   from: PhoneId,
   sent: Second,
   motion: Motion,
-  held: Set<NoticeId>,
-  shown: Set<NoticeId>,  // the live notices that its owner has been told of
+  held: Map<NoticeId, Version>,
+  shown: Map<NoticeId, Version>,  // the latest that its owner has been told of each live notice
   has_room: Bool,
 }
 
 // Even a full phone wants news that its owner hasn't had. But it doesn't want back a notice that it
 // gave up, or full phones would swap the same notices forever.
-pub fn Beacon.wants(self, id: NoticeId) -> Bool {
-  not @held.has(id) and (@has_room or not @shown.has(id))
+pub fn Beacon.wants(self, notice: Notice) -> Bool {
+  if @holds_at_least(notice) { return false }
+  told = @shown.get(notice.id) else return true
+  told < notice.version or (told == notice.version and @has_room)
+}
+
+fn Beacon.holds_at_least(self, notice: Notice) -> Bool {
+  @held.get(notice.id) is some(version) and version >= notice.version
 }
 
 pub data Heard { beacon: Frozen<Beacon>, at: Second }
@@ -87,13 +93,16 @@ pub fn Neighbors.in_contact(self, now: Second) -> List<Frozen<Beacon>> {
   @latest.filter_map((_, heard) => if heard.at == now { heard.beacon } else { none })
 }
 
-// How many neighbors hold the notice inside its area. The fewer there are, the scarcer it is.
+// How many neighbors hold this version or a later one inside its area. The fewer there are, the
+// scarcer it is.
 pub fn Neighbors.holders(self, notice: Notice) -> Size {
   claim result == @latest.values().count(heard => {
-    heard.beacon.held.has(notice.id) and notice.area.contains(heard.beacon.motion.position)
+    heard.beacon.held.get(notice.id) is some(version)
+      and version >= notice.version
+      and notice.area.contains(heard.beacon.motion.position)
   })
 
   @latest.count((_, heard) => {
-    heard.beacon.held.has(notice.id) and notice.area.contains(heard.beacon.motion.position)
+    heard.beacon.holds_at_least(notice) and notice.area.contains(heard.beacon.motion.position)
   })
 }

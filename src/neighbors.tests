@@ -1,4 +1,4 @@
-import ./samples { beacon_of, sample }
+import ./samples { beacon_of, sample, version_of }
 
 test "only neighbors that hold a notice inside its area make it less scarce" {
   var neighbors = Neighbors.new()
@@ -28,9 +28,25 @@ test "a beacon replaces an older one, and not a newer one" {
 }
 
 test "a full phone wants news, but not a notice that it gave up" {
-  gave_up = Beacon { ..beacon_of(1, held: [7]).value, held: Set() }
+  gave_up = Beacon { ..beacon_of(1, held: [7]).value, held: Map() }
   full = Beacon { ..gave_up, has_room: false }
-  expect gave_up.wants(NoticeId(7)) and not full.wants(NoticeId(7))
-  expect full.wants(NoticeId(8))
-  expect not beacon_of(1, held: [7]).wants(NoticeId(7))
+  expect gave_up.wants(sample(7)) and not full.wants(sample(7))
+  expect full.wants(sample(8))
+  expect not beacon_of(1, held: [7]).wants(sample(7))
+}
+
+test "a version's holders are those who hold it or a later one" {
+  var neighbors = Neighbors.new()
+  for version in 1..=3 {
+    neighbors.hear(beacon_of(version, held: [7], version: version), 0)
+  }
+
+  expect [1, 2, 3, 4].map(version => neighbors.holders(version_of(sample(7), version)))
+    == [3, 2, 1, 0]
+}
+
+test "a phone always wants a newer version than it was told, and never an older one" {
+  var beacon = Beacon { ..beacon_of(1, held: [7], version: 2).value, has_room: each(false, true) }
+  if each(false, true) { beacon.held.clear() }
+  expect beacon.wants(version_of(sample(7), each(3, 9))) and not beacon.wants(sample(7))
 }

@@ -6,12 +6,21 @@ pub type Second = Int where 0 <= it <= 1_000_000_000
 
 pub type NoticeId = distinct Int
 
+// The original is version 1, and each update or withdrawal is the next.
+pub type Version = Int where it >= 1
+
 // In millionths of a second.
 pub type Worth = Int where it >= 0
 
-// A notice carries the time when it expires, and not the time that it has left, so neither a slow
-// message nor a long chain of phones can add to its lifetime.
-pub data Notice { id: NoticeId, area: Area, expires: Second, text: Text }
+// One version of a notice. It carries the time when it expires, and not the time that it has left,
+// so neither a slow message nor a long chain of phones can add to its lifetime.
+pub data Notice {
+  id: NoticeId,  // the same for all its versions
+  version: Version = 1,
+  area: Area,
+  expires: Second,
+  text: Text,
+}
 
 pub fn Notice.is_live(self, now: Second) -> Bool { now < @expires }
 

@@ -166,7 +166,7 @@ fn record_of(scenario: Scenario, capacity: Capacity, conditions: Conditions) -> 
       notices = phone.memory.notices
       for notice in notices { record.held.add((Int(notice.id), Int(walker), world.now)) }
       if notices.size == capacity { record.full.add((Int(walker), world.now)) }
-      for id in phone.beacon().shown {
+      for id, _ in phone.beacon().shown {
         _ = record.first_shown.get_or_insert((Int(id), Int(walker)), world.now)
       }
     }

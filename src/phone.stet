@@ -4,15 +4,14 @@ import splitmix
 import ./geometry { Motion, Point }
 import ./memory { Capacity, Memory, drops_left_areas_first }
 import ./neighbors { Beacon, Neighbors, PhoneId }
-import ./notice { Notice, NoticeId, Second, Worth }
+import ./notice { Notice, NoticeId, Second, Version, Worth }
 
 pub type Phone {
   pub readonly id: PhoneId,
   pub readonly now: Second,
   pub readonly motion: Motion,
   pub readonly memory: Memory,
-  // What the owner has been told of, and when that expires.
-  pub readonly shown: Map<NoticeId, Second> = Map(),
+  pub readonly shown: Map<NoticeId, Known> = Map(),
   pub readonly neighbors: Neighbors = Neighbors.new(),
 }
   // No notice outlives its lifetime.
@@ -23,6 +22,9 @@ pub type Phone {
 
   // Nobody who was last heard more than 30 seconds ago counts as nearby.
   claim every _, heard in @neighbors.latest { @now - 30 <= heard.at <= @now }
+
+// The latest version of a notice that the owner has been told, and when the notice expires.
+pub data Known { version: Version, expires: Second }
 
 // What became of a copy that reached a phone. If it's `news`, the owner is told, even if the phone
 // is too full to keep it.
@@ -49,13 +51,13 @@ pub fn Phone.tick(edit self, position: Point) {
   claim @neighbors.kept_just_the_recent(old @neighbors, @now)
   claim every id: NoticeId {
     @shown.get(id)
-      == if (old @shown).get(id) is some(expires) and @now < expires { expires } else { none }
+      == if (old @shown).get(id) is some(known) and @now < known.expires { known } else { none }
   }
 
   @now += 1
   @motion = Motion { position, previous: @motion.position }
   @memory.drop_expired(@now)
-  @shown.retain((_, expires) => @now < expires)
+  @shown.retain((_, known) => @now < known.expires)
   @neighbors.forget_old(@now)
 }
 
@@ -65,21 +67,25 @@ pub fn Phone.beacon(self) -> Beacon {
     result.held.has(id) == any held in @memory.notices { held.id == id }
   }
 
-  claim every id: NoticeId { result.shown.has(id) == @shown.has(id) }
+  claim every held in @memory.notices { result.held.get(held.id) == held.version }
+  claim every id: NoticeId { result.shown.get(id) == @shown.get(id)?.version }
   claim result.has_room == @memory.has_room(@motion.position)
 
-  // It asks for all that it lacks, except that a full phone only asks for news.
-  claim every id: NoticeId {
-    result.wants(id)
-      == (not @memory.has(id) and (@memory.has_room(@motion.position) or not @shown.has(id)))
+  // It always asks for news. With room, it also asks for the version that it knows and lacks.
+  claim every notice: Notice {
+    result.wants(notice)
+      == (notice.version > @version_told(notice.id)
+        or (notice.version == @version_told(notice.id)
+          and not @memory.has(notice.id)
+          and @memory.has_room(@motion.position)))
   }
 
   Beacon {
     from: @id,
     sent: @now,
     motion: @motion,
-    held: Set.of(@memory.notices.map(held => held.id)),
-    shown: Set.of(@shown.keys()),
+    held: Map.of(@memory.notices, held => (held.id, held.version)),
+    shown: Map.of_pairs(@shown.map((id, known) => (id, known.version))),
     has_room: @memory.has_room(@motion.position),
   }
 }
@@ -138,7 +144,7 @@ fn Phone.best_offer(self, notice: Notice, contacts: [Frozen<Beacon>]) -> Offer? 
 
   if not notice.may_be_copied(@motion.position, @now) { return none }
   takers = contacts.filter(contact => {
-    contact.wants(notice.id) and notice.area.contains(contact.motion.position)
+    contact.wants(notice) and notice.area.contains(contact.motion.position)
   })
 
   if takers.is_empty() { return none }
@@ -164,7 +170,7 @@ spec fn Phone.could_give(self, notice: Notice, receiver: Beacon) -> Bool {
   @now < notice.expires
     and notice.area.contains(@motion.position)
     and notice.area.contains(receiver.motion.position)
-    and receiver.wants(notice.id)
+    and receiver.wants(notice)
 }
 
 // The receiver has been walking on ever since their beacon was sent.
@@ -181,58 +187,107 @@ spec fn Phone.is_unbeaten(self, worth: Int, contacts: [Frozen<Beacon>]) -> Bool 
   }
 }
 
-// Takes in a notice that the owner wrote. It's always kept, since there's no other copy.
+// Takes in a version that the owner wrote. It's always kept, since there's no other copy.
 pub fn Phone.post(edit self, notice: Notice) {
-  require notice.may_be_copied(@motion.position, @now), not @memory.has(notice.id)
+  require notice.may_be_copied(@motion.position, @now), @is_news(notice)
   claim @memory.notices.has(notice)
-  claim gained_at_most(old @memory, @memory, notice, @motion.position)
-  claim (old self).gave_up_the_least(@memory)
+  claim if (old @memory).has(notice.id) {
+    swapped_just(old @memory, @memory, notice)
+  } else {
+    gained_at_most(old @memory, @memory, notice, @motion.position)
+      and (old self).gave_up_the_least(@memory)
+  }
+
   claim @showed_just(old @shown, notice)
   claim identical(self, Phone { ..old self, memory: @memory, shown: @shown })
 
-  @shown[notice.id] = notice.expires
-  @keep(notice)
+  @show(notice)
+  if @memory.has(notice.id) { @memory.swap_version(notice) } else { @keep(notice) }
 }
 
-// The phone checks the place and the time for itself, since the sender went by an earlier beacon,
-// and the message may have been slow.
+// The phone checks the place, the time and the version for itself, since the sender went by an
+// earlier beacon, and the message may have been slow.
 pub fn Phone.receive(edit self, notice: Notice) -> Receipt {
-  spec is_allowed = notice.area.contains(old @motion.position) and old @now < notice.expires
+  spec told = (old self).version_told(notice.id)
+  spec is_allowed = notice.area.contains(old @motion.position)
+    and old @now < notice.expires
+    and notice.version >= told
+  spec is_swap = is_allowed and notice.version > told and (old @memory).has(notice.id)
   claim (result is :refused) == not is_allowed
   claim if not is_allowed { identical(self, old self) }
-  claim if is_allowed and (old self).should_keep(notice) {
+  claim if is_swap {
+    swapped_just(old @memory, @memory, notice)
+  } else if is_allowed and (old self).should_keep(notice) {
     @memory.notices.has(notice)
   } else {
     @memory == old @memory
   }
 
   claim if is_allowed and (old @memory).has_room(@motion.position) { @memory.has(notice.id) }
-  claim gained_at_most(old @memory, @memory, notice, @motion.position)
-  claim (old self).gave_up_the_least(@memory)
+  claim is_swap or gained_at_most(old @memory, @memory, notice, @motion.position)
+  claim is_swap or (old self).gave_up_the_least(@memory)
 
-  // A copy never pushes out a notice that's as scarce, and whose area the phone will be in as long.
+  // A copy never pushes out another notice that's as scarce, and whose area the phone will be in as
+  // long.
   claim every held in old @memory.notices {
-    if (old self).is_needed_as_much(held, notice) { @memory.notices.has(held) }
+    if held.id != notice.id and (old self).is_needed_as_much(held, notice) {
+      @memory.notices.has(held)
+    }
   } by {
     need_adds_worth(old self, held, notice)
   }
 
-  claim (result is :news) == (is_allowed and not (old @shown).has(notice.id))
+  claim (result is :news) == (is_allowed and notice.version > told)
   claim if is_allowed { @showed_just(old @shown, notice) }
   claim identical(self, Phone { ..old self, memory: @memory, shown: @shown })
 
-  if not notice.may_be_copied(@motion.position, @now) { return :refused }
+  if not notice.may_be_copied(@motion.position, @now) or @is_stale(notice) { return :refused }
 
-  is_news = not @shown.has(notice.id)
-  @shown[notice.id] = notice.expires
-  if not @memory.has(notice.id) and @deserves_a_place(notice) { @keep(notice) }
+  is_news = @is_news(notice)
+  @show(notice)
+  if @memory.has(notice.id) {
+    if is_news { @memory.swap_version(notice) }
+  } else if @deserves_a_place(notice) {
+    @keep(notice)
+  }
+
   if is_news { :news } else { :already_known }
 }
 
-spec fn Phone.showed_just(self, before: Map<NoticeId, Second>, notice: Notice) -> Bool {
-  every id: NoticeId {
-    @shown.get(id) == if id == notice.id { notice.expires } else { before.get(id) }
-  }
+pub fn Phone.is_news(self, notice: Notice) -> Bool {
+  known = @shown.get(notice.id) else return true
+  known.version < notice.version
+}
+
+fn Phone.is_stale(self, notice: Notice) -> Bool {
+  @shown.get(notice.id) is some(known) and notice.version < known.version
+}
+
+// No copy can make the phone forget a version sooner, or an older one could then get back in.
+fn Phone.show(edit self, notice: Notice) {
+  expires = max(notice.expires, @shown.get(notice.id)?.expires else notice.expires)
+  @shown[notice.id] = Known { version: notice.version, expires }
+}
+
+// It's 0 if the owner has been told none.
+spec fn Phone.version_told(self, id: NoticeId) -> Int {
+  if @shown.get(id) is some(known) { known.version } else { 0 }
+}
+
+spec fn Phone.showed_just(self, before: Map<NoticeId, Known>, notice: Notice) -> Bool {
+  (@shown.get(notice.id) is some(known)
+      and known.version == notice.version
+      and known.expires == max(notice.expires, before.get(notice.id)?.expires else 0))
+    and every id: NoticeId { id == notice.id or @shown.get(id) == before.get(id) }
+}
+
+// The notice is where its other version was, and all the rest is as it was.
+spec fn swapped_just(before: Memory, after: Memory, notice: Notice) -> Bool {
+  after.capacity == before.capacity
+    and after.notices.size == before.notices.size
+    and every index, held in before.notices {
+      after.notices[index] == if held.id == notice.id { notice } else { held }
+    }
 }
 
 // Nothing is new but this very notice, with its own area and expiry. Nothing is lost unless the
