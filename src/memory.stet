@@ -1,6 +1,6 @@
 // The notices that one phone holds, and which of them it gives up when it's full.
 import ./geometry { Point }
-import ./notice { Notice, NoticeId, Second, Worth }
+import ./notice { Notice, NoticeId, Second, Version, Worth }
 
 pub type Capacity = Int where it >= 1
 
@@ -10,6 +10,10 @@ pub type Memory { pub readonly capacity: Capacity, pub readonly notices: List<No
 pub fn Memory.new(capacity: Capacity) -> Memory { Memory { capacity } }
 
 pub fn Memory.has(self, id: NoticeId) -> Bool { @notices.any(held => held.id == id) }
+
+pub fn Memory.version_of(self, id: NoticeId) -> Version? {
+  @notices.first_where(held => held.id == id)?.version
+}
 
 // Whether a notice could be added without dropping one whose area the phone is in.
 pub fn Memory.has_room(self, position: Point) -> Bool {

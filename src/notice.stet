@@ -19,7 +19,11 @@ pub data Notice {
   version: Version = 1,
   area: Area,
   expires: Second,
-  text: Text,
+  text: Text?,  // none for a withdrawal
+}
+
+pub fn Notice.next_version(self, take text: Text?) -> Notice {
+  Notice { ..self, version: @version + 1, text }
 }
 
 pub fn Notice.is_live(self, now: Second) -> Bool { now < @expires }

@@ -1,13 +1,14 @@
 // Watches a simulation from above, to learn who was told in time and when each notice died out.
-import ./geometry { Area }
 import ./memory { Capacity }
 import ./neighbors { PhoneId }
 import ./notice { Notice, NoticeId, Second }
 import ./phone { Phone }
+import ./postings { Posting }
 import ./radio { Conditions }
 import ./simulation { Scenario, World }
+import ./walks { Walk }
 
-// Someone other than the poster who was in a notice's area while it was live.
+// Someone other than a version's poster who was in its area before it was replaced or expired.
 pub data Visit { entered: Second, reached_home: Second? = none, told: Told? = none }
 pub data Told { time: Second, by: PhoneId }
 
@@ -34,7 +35,7 @@ pub type Presence = held_by(PhoneId) | lost(Loss)
 
 pub data Outcome {
   visits: Map<PhoneId, Visit> = Map(),  // in the order that they entered
-  // Once the run is over, `held_by` means that the notice was there in its last second.
+  // Once the run is over, `held_by` means that the version was there in its last second.
   presence: Presence,
   gap_seconds: Size = 0,  // how long the area had no copy, before one came back
 }
@@ -42,14 +43,19 @@ pub data Outcome {
 // Runs the scenario, and returns an outcome for each of its postings.
 pub fn simulate(scenario: Scenario, capacity: Capacity, conditions: Conditions) -> List<Outcome> {
   var outcomes = scenario.postings.map(each => Outcome { presence: :held_by(PhoneId(each.poster)) })
-  var live = List<NoticeId>()
+  var current = Map<NoticeId, Size>()  // the latest posting of each live notice
   simulation.run(scenario, capacity, conditions, world => {
-    live.extend(world.posted)
-    live.retain(id => scenario.postings[Int(id)].notice.is_live(world.now))
-    for id in live { outcomes[Int(id)].observe(id, scenario, world) }
+    for index in world.posted { current[scenario.postings[index].notice.id] = index }
+    current.retain((_, index) => scenario.postings[index].notice.is_live(world.now))
+    for _, index in current {
+      outcomes[index].observe(scenario.postings[index], scenario.walks, world)
+    }
 
     for telling in world.told {
-      edit visit = outcomes[Int(telling.notice)].visits.get(telling.to)
+      // A version that has been replaced still travels, but its outcome is settled.
+      index = current[telling.notice]
+      if scenario.postings[index].notice.version != telling.version { continue }
+      edit visit = outcomes[index].visits.get(telling.to)
         else panic("only visitors to a notice's area are told of it")
       visit.told = Told { time: world.now, by: telling.from }
     }
@@ -58,13 +64,11 @@ pub fn simulate(scenario: Scenario, capacity: Capacity, conditions: Conditions) 
   outcomes
 }
 
-fn Outcome.observe(edit self, id: NoticeId, scenario: Scenario, world: World) {
-  spec watched = scenario.postings[Int(id)]
-
-  // A notice is missing exactly when no phone in its area has it.
+fn Outcome.observe(edit self, posting: Posting, walks: [Walk], world: World) {
+  // A version is missing exactly when no phone in its area has it.
   claim match @presence {
-    :held_by(named) => world.phones.get(named) is some(its) and holds(its, id, watched.notice.area)
-    :lost(_) => every _, each in world.phones { not holds(each, id, watched.notice.area) }
+    :held_by(named) => world.phones.get(named) is some(its) and holds(its, posting.notice)
+    :lost(_) => every _, each in world.phones { not holds(each, posting.notice) }
   }
 
   // A loss is dated when it's first seen, and is put down to the holder of the second before.
@@ -73,7 +77,7 @@ fn Outcome.observe(edit self, id: NoticeId, scenario: Scenario, world: World) {
       :held_by(named) => latest == Loss {
         time: world.now,
         holder: named,
-        cause: cause_of_loss(world.phones.get(named), watched.notice),
+        cause: cause_of_loss(world.phones.get(named), posting.notice),
       }
       :lost(earlier) => latest == earlier
     }
@@ -83,9 +87,9 @@ fn Outcome.observe(edit self, id: NoticeId, scenario: Scenario, world: World) {
   claim every person: PhoneId {
     @visits.has(person)
       == ((old @visits).has(person)
-        or (Int(person) != watched.poster
+        or (Int(person) != posting.poster
           and world.phones.get(person) is some(its)
-          and watched.notice.area.contains(its.motion.position)))
+          and posting.notice.area.contains(its.motion.position)))
   }
 
   // Being in the area doesn't count as being told.
@@ -94,17 +98,15 @@ fn Outcome.observe(edit self, id: NoticeId, scenario: Scenario, world: World) {
     entry.entered == ((old @visits).get(person)?.entered else world.now)
   }
 
-  posting = scenario.postings[Int(id)]
-  area = posting.notice.area
+  (id, area) = (posting.notice.id, posting.notice.area)
   var holder: PhoneId? = none
   for walker, phone in world.phones {
     if not area.contains(phone.motion.position) { continue }
-    if holder is none and phone.memory.has(id) { holder = walker }
+    if holder is none and phone.memory.version_of(id) == posting.notice.version { holder = walker }
     if Int(walker) == posting.poster or @visits.has(walker) { continue }
 
     // Someone who was already standing at the home point has no trip to be saved.
-    walk = scenario.walks[Int(walker)]
-    reached_home = walk.first_arrival(area.home, posting.time, posting.notice.expires)
+    reached_home = walks[Int(walker)].first_arrival(area.home, posting.time, posting.end())
     @visits[walker] = Visit { entered: world.now, reached_home }
   }
 
@@ -117,8 +119,9 @@ fn Outcome.observe(edit self, id: NoticeId, scenario: Scenario, world: World) {
   }
 }
 
-spec fn holds(phone: Phone, id: NoticeId, area: Area) -> Bool {
-  area.contains(phone.motion.position) and any held in phone.memory.notices { held.id == id }
+spec fn holds(phone: Phone, notice: Notice) -> Bool {
+  notice.area.contains(phone.motion.position)
+    and any held in phone.memory.notices { held.id == notice.id and held.version == notice.version }
 }
 
 fn cause_of_loss(last_holder: read Phone?, notice: Notice) -> Cause {

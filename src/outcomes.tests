@@ -148,6 +148,19 @@ test "of two last holders who go in the same second, the one who set out first i
   expect outcome_of(people).presence == lost(21, 1, :walk_ended)
 }
 
+test "no visit, telling, arrival or return counts once the next version is posted" {
+  // Ann is back in the area at 0:02:30, just as Bo reaches the home point, and tells him later.
+  people = """
+    walk ann at 0:00 speed 2 route museum east museum wait 1m
+    walk bo  at 0:01:40 speed 1 route cafe museum wait 5m
+    walk cy  at 0:02:30 speed 1 route cafe
+    """
+  expect outcome_of(people, "{moved}\nwithdraw moved by cy at 0:02:30") == Outcome {
+    visits: Map.of_pairs([(PhoneId(1), Visit { entered: 100 })]),
+    presence: lost(51, 0, :left_area),
+  }
+}
+
 type Small = Int where 0 <= it <= 3
 
 const range = 3000

@@ -32,3 +32,60 @@ test "a notice that couldn't be posted is a mistake" {
 test "two notices can't share a name" {
   expect postings_of("{moved}\n{moved}") fails InvalidLine { number: 2, .. }
 }
+
+const early = "notice moved by bo at 9:00 home museum radius 60 lifetime 2m says Use door #2."
+const update = "update moved by bo at 9:00:30 says Use  door #3."
+const withdrawal = "withdraw moved by bo at 9:01"
+
+test "an update or a withdrawal is the next version, with the same area and expiry" {
+  other = early.replace("moved", "other")
+  [first, between, second, third] =
+    postings_of("{early}\n{other}\n{update}\n{withdrawal}") else panic("there are four statements")
+  expect second.notice == Notice { ..first.notice, version: 2, text: "Use door #3." }
+  expect third.notice == Notice { ..first.notice, version: 3, text: none }
+  expect between.notice.id != first.notice.id and between.replaced is none
+  expect [first.time, second.time, third.time] == [32_400, 32_430, 32_460]
+  expect [first.end(), second.end(), third.end()] == [32_430, 32_460, 32_520]
+}
+
+test "a change may come a second after the previous version, and in the notice's last second" {
+  expect postings_of("{early.replace("2m", "2s")}\nwithdraw moved by bo at 9:00:01").size == 2
+}
+
+test "a change that couldn't be posted is a mistake" {
+  (change, reason) = each(
+    ("door by bo at 9:01", "there's no notice called door on an earlier line"),
+    ("moved by cy at 9:01", "there's no walker called cy"),
+    ("moved by ann at 9:01", "ann isn't out walking at 9:01:00"),
+    ("moved by bo at 9:01:01", "bo is outside the notice's area at 9:01:01"),
+    ("moved by bo at 9:00:30", "this has to be after the previous version, at 9:00:30"),
+    ("moved by bo at 9:00:29", "this has to be after the previous version, at 9:00:30"),
+    ("moved by bo at 9:02", "this has to be before moved expires, at 9:02:00"),
+    ("moved by bo at noon", "expected a time such as 9:30 or 9:30:15, not noon"),
+  )
+  line = each("update {change} says Hello", "withdraw {change}")
+  expect postings_of("{early}\n{update}\n{line}") fails InvalidLine { number: 3, reason }
+}
+
+test "an update needs a text, and a withdrawal has none" {
+  (line, form) = each(
+    ("update", update_usage),
+    ("update moved by bo at 9:01 says", update_usage),
+    ("update moved by bo at 9:01 radius 5 says Hello", update_usage),
+    ("withdraw moved", withdraw_usage),
+    ("withdraw moved by bo at 9:01 says Sorry", withdraw_usage),
+  )
+  expect postings_of("{early}\n{line}") fails InvalidLine { number: 2, reason: "expected `{form}`" }
+}
+
+test "a change comes after its notice's line, and nothing follows a withdrawal" {
+  expect postings_of("{update}\n{early}") fails InvalidLine { number: 1, .. }
+
+  (line, reason) = each(
+    (update, "moved has already been withdrawn"),
+    (withdrawal, "moved has already been withdrawn"),
+    (moved, "there's already a notice called moved"),
+  )
+  text = "{early}\nwithdraw moved by bo at 9:00:10\n{line}"
+  expect postings_of(text) fails InvalidLine { number: 3, reason }
+}

@@ -10,18 +10,18 @@ import ./simulation { Scenario }
 pub fn text(scenario: Scenario, outcomes: [Outcome]) -> Text {
   if outcomes.is_empty() { return "No notices were posted.\n" }
 
-  var sections = List<Text>()
-  for index, outcome in outcomes {
-    sections.push(section(scenario, scenario.postings[index], outcome))
-  }
+  // A notice's versions stay together, wherever their lines are in the file.
+  order = List
+    .filled_by(outcomes.size, index => index)
+    .sorted_by(index => { Int(scenario.postings[index].notice.id) })
 
-  sections.join("\n")
+  order.map(index => section(scenario, scenario.postings[index], outcomes[index])).join("\n")
 }
 
 fn section(scenario: Scenario, posting: Posting, outcome: Outcome) -> Text {
   poster = scenario.walks[posting.poster].name
   var lines: List<Text> = [
-    "{posting.name}: {posting.notice.text}",
+    heading(posting),
     "Posted by {poster} at {clock_text(posting.time)}, for {meters(posting.notice.area.radius)} m"
       + " around {posting.home_name}, until {clock_text(posting.notice.expires)}.",
   ]
@@ -36,13 +36,22 @@ fn section(scenario: Scenario, posting: Posting, outcome: Outcome) -> Text {
   if outcome.visits.is_empty() { summary } else { "{summary}\n{visit_table(scenario, outcome)}" }
 }
 
+fn heading(posting: Posting) -> Text {
+  says = posting.notice.text else return "{posting.name}, withdrawn."
+  version = posting.notice.version
+  if version == 1 { "{posting.name}: {says}" } else { "{posting.name}, version {version}: {says}" }
+}
+
 fn meters(centimeters: Size) -> Text {
   input.Meters.units(centimeters).text().without_trailing_zeros()
 }
 
 fn death(scenario: Scenario, posting: Posting, outcome: Outcome) -> Text {
-  :lost(loss) = outcome.presence
-    else return "Died out at {clock_text(posting.notice.expires)}, when its lifetime ended."
+  :lost(loss) = outcome.presence else {
+    if posting.replaced is some(time) { return "Replaced at {clock_text(time)}." }
+    return "Died out at {clock_text(posting.notice.expires)}, when its lifetime ended."
+  }
+
   what = match loss.cause {
     :left_area => "carried the last copy out of the area"
     :walk_ended => "finished walking with the last copy in the area"

@@ -48,6 +48,26 @@ test "the report says how a notice died early, and if it had been missing before
   expect both.contains("at 0:00:01, when ann finished walking with the last copy")
 }
 
+test "a version is replaced if it's in its area in its last second, and otherwise died early" {
+  (wait, ending) = each(("59s", "Replaced at 0:01:00."), ("58s", "Died out early at 0:00:59,"))
+  people = "walk ann at 0:00 speed 1 route museum wait {wait}\nwalk bo at 0:01 speed 1 route cafe"
+  lines = report_of(people, "{moved}\nupdate moved by bo at 0:01 says Go round.").lines()
+  expect lines[2].starts_with(ending)
+  expect lines[5] == "moved, version 2: Go round."
+  expect lines[6] == "Posted by bo at 0:01:00, for 100.5 m around museum, until 0:05:00."
+}
+
+test "a second's postings go by the file's order, and the sections by notice" {
+  other = "notice other by ann at 0:01 home museum radius 9 lifetime 1m says Other"
+  withdrawal = "withdraw moved by ann at 0:01"
+  (second, third, dropped) = each((other, withdrawal, "other:"), (withdrawal, other, "moved, w"))
+  report = report_of("walk ann at 0:00 speed 1 route museum wait 5m", "{moved}\n{second}\n{third}")
+  sections = report.split_text("\n\n").list()
+  expect sections.map(part => part.cut('\n').0)
+    == ["moved: Use the side door.", "moved, withdrawn.", "other: Other"]
+  expect sections.all(part => part.contains("had a full phone") == part.starts_with(dropped))
+}
+
 fn read_time(cell: Str) -> Second? {
   if cell == "-" { none } else { clock_time(cell) }
 }
@@ -86,7 +106,8 @@ test "the outcomes of a random town can be read back from its report" (seed: Int
 
   for index, outcome in results {
     (posting, lines) = (scenario.postings[index], sections[index].lines())
-    expect report.contains("{posting.name}: {posting.notice.text}\nPosted by {lines[0]}\n")
+    says = posting.notice.text else panic("nothing is withdrawn")
+    expect report.contains("{posting.name}: {says}\nPosted by {lines[0]}\n")
     expect lines[0].starts_with("w{posting.poster} at {clock_text(posting.time)},")
 
     gaps = lines.filter(line => line.starts_with("Missing"))

@@ -1,7 +1,7 @@
 // Moves the walkers a second at a time, and passes their phones' messages over the radio.
 import ./memory { Capacity }
 import ./neighbors { PhoneId }
-import ./notice { NoticeId, Second }
+import ./notice { NoticeId, Second, Version }
 import ./phone { Phone }
 import ./postings { Posting }
 import ./radio { Conditions, Radio }
@@ -10,13 +10,13 @@ import ./walks { Walk }
 // A phone's id is the index of its owner's walk.
 pub data Scenario { walks: List<Walk>, postings: List<Posting> }
 
-// A walker learned of a notice from another's phone.
-pub data Telling { notice: NoticeId, from: PhoneId, to: PhoneId }
+// A walker learned of a version of a notice from another's phone.
+pub data Telling { notice: NoticeId, version: Version, from: PhoneId, to: PhoneId }
 
 pub type World {
   pub readonly now: Second = 0,
   pub readonly phones: Map<PhoneId, Phone> = Map(),  // those that are switched on
-  pub readonly posted: List<NoticeId> = [],          // in this second
+  pub readonly posted: List<Size> = [],              // in this second, as indexes of postings
   pub readonly told: List<Telling> = [],             // in this second
   capacity: Capacity,
   radio: Radio,
@@ -85,9 +85,9 @@ fn World.post_notices(edit self, postings: [Posting]) {
     posting = postings[index]
     edit phone = @phones.get(PhoneId(posting.poster)) else panic("a poster is out walking")
 
-    // allow(slow-guard): It runs once for each notice, over one phone's memory.
+    // allow(slow-guard): It runs once for each posting, over one phone's memory.
     phone.post(posting.notice)
-    @posted.push(posting.notice.id)
+    @posted.push(index)
     _ = @coming_postings.pop()
   }
 }
@@ -99,7 +99,12 @@ fn World.deliver(edit self) {
     match take delivery.message {
       :beacon(beacon) => phone.hear(beacon)
       :notice(notice) => if phone.receive(notice) is :news {
-        @told.push(Telling { notice: notice.id, from: delivery.from, to: delivery.to })
+        @told.push(Telling {
+          notice: notice.id,
+          version: notice.version,
+          from: delivery.from,
+          to: delivery.to,
+        })
       }
     }
   }

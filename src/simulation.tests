@@ -175,7 +175,12 @@ fn meet(edit phones: Map<PhoneId, Phone>, range: Int) -> List<Telling> {
   for (from, choice) in phones.map((id, phone) => (id, phone.next_handover())) {
     handover = choice else continue
     if phones[handover.to].receive(handover.notice) is :news {
-      told.push(Telling { notice: handover.notice.id, from, to: handover.to })
+      told.push(Telling {
+        notice: handover.notice.id,
+        version: handover.notice.version,
+        from,
+        to: handover.to,
+      })
     }
   }
 
@@ -214,7 +219,12 @@ fn pass_on(edit phones: Map<PhoneId, Phone>, arrivals: [radio.Delivery]) -> List
     if not phones.has(arrival.to) { continue }
     if arrival.message is :beacon(beacon) { phones[arrival.to].hear(beacon) }
     if arrival.message is :notice(notice) and phones[arrival.to].receive(notice) is :news {
-      told.push(Telling { notice: notice.id, from: arrival.from, to: arrival.to })
+      told.push(Telling {
+        notice: notice.id,
+        version: notice.version,
+        from: arrival.from,
+        to: arrival.to,
+      })
     }
   }
 
