@@ -1,7 +1,7 @@
 // Watches a simulation from above, to learn who was told in time and when each notice died out.
 import ./memory { Capacity }
 import ./neighbors { PhoneId }
-import ./notice { Notice, NoticeId, Second }
+import ./notice { Notice, NoticeId, Second, Version }
 import ./phone { Phone }
 import ./postings { Posting }
 import ./radio { Conditions }
@@ -9,22 +9,35 @@ import ./simulation { Scenario, World }
 import ./walks { Walk }
 
 // Someone other than a version's poster who was in its area before it was replaced or expired.
-pub data Visit { entered: Second, reached_home: Second? = none, told: Told? = none }
+pub data Visit {
+  entered: Second,
+  reached_home: Second? = none,
+  told: Told? = none,
+  told_older: Second? = none,  // when they first posted or were told an older version
+}
+
 pub data Told { time: Second, by: PhoneId }
 
 pub table Verdict | text: Str {
   in_time         | "in time"
   too_late        | "too late"
   untold          | "never told"
+  misled          | "misled"
 }
 
 pub fn Visit.verdict(self) -> Verdict {
-  claim (result is :untold) == (@told is none)
-  claim (result is :too_late)
-    == (@told is some(telling) and @reached_home is some(arrival) and telling.time > arrival)
+  spec knew_older =
+    @reached_home is some(arrival) and @told_older is some(heard) and heard <= arrival
+  spec was_late =
+    @told is some(telling) and @reached_home is some(arrival) and telling.time > arrival
+  claim (result is :misled) == (knew_older and (@told is none or was_late))
+  claim (result is :untold) == (@told is none and not knew_older)
+  claim (result is :too_late) == (was_late and not knew_older)
 
-  told = @told else return :untold
-  if @reached_home is some(reached) and reached < told.time { :too_late } else { :in_time }
+  reached = @reached_home else return if @told is none { :untold } else { :in_time }
+  if @told is some(told) and told.time <= reached { return :in_time }
+  if @told_older is some(time) and time <= reached { return :misled }
+  if @told is none { :untold } else { :too_late }
 }
 
 // The area lost its last copy at this time, which was on this phone.
@@ -37,21 +50,35 @@ pub data Outcome {
   visits: Map<PhoneId, Visit> = Map(),  // in the order that they entered
   // Once the run is over, `held_by` means that the version was there in its last second.
   presence: Presence,
-  gap_seconds: Size = 0,  // how long the area had no copy, before one came back
+  gap_seconds: Size = 0,            // how long the area had no copy, before one came back
+  older_last_held: Second? = none,  // when a phone in the area last had an older version
 }
+
+// The first version of a notice that someone posted or was told. No later one is older.
+data FirstNews { version: Version, time: Second }
 
 // Runs the scenario, and returns an outcome for each of its postings.
 pub fn simulate(scenario: Scenario, capacity: Capacity, conditions: Conditions) -> List<Outcome> {
   var outcomes = scenario.postings.map(each => Outcome { presence: :held_by(PhoneId(each.poster)) })
   var current = Map<NoticeId, Size>()  // the latest posting of each live notice
+  var first_news = Map<(NoticeId, PhoneId), FirstNews>()
   simulation.run(scenario, capacity, conditions, world => {
-    for index in world.posted { current[scenario.postings[index].notice.id] = index }
+    for index in world.posted {
+      posting = scenario.postings[index]
+      current[posting.notice.id] = index
+      news = FirstNews { version: posting.notice.version, time: world.now }
+      _ = first_news.get_or_insert((posting.notice.id, PhoneId(posting.poster)), news)
+    }
+
     current.retain((_, index) => scenario.postings[index].notice.is_live(world.now))
     for _, index in current {
       outcomes[index].observe(scenario.postings[index], scenario.walks, world)
     }
 
     for telling in world.told {
+      news = FirstNews { version: telling.version, time: world.now }
+      _ = first_news.get_or_insert((telling.notice, telling.to), news)
+
       // A version that has been replaced still travels, but its outcome is settled.
       index = current[telling.notice]
       if scenario.postings[index].notice.version != telling.version { continue }
@@ -60,6 +87,13 @@ pub fn simulate(scenario: Scenario, capacity: Capacity, conditions: Conditions) 
       visit.told = Told { time: world.now, by: telling.from }
     }
   })
+
+  for index, posting in scenario.postings {
+    for walker, edit visit in outcomes[index].visits {
+      first = first_news.get((posting.notice.id, walker)) else continue
+      if first.version < posting.notice.version { visit.told_older = first.time }
+    }
+  }
 
   outcomes
 }
@@ -102,7 +136,11 @@ fn Outcome.observe(edit self, posting: Posting, walks: [Walk], world: World) {
   var holder: PhoneId? = none
   for walker, phone in world.phones {
     if not area.contains(phone.motion.position) { continue }
-    if holder is none and phone.memory.version_of(id) == posting.notice.version { holder = walker }
+    if phone.memory.version_of(id) is some(version) {
+      if holder is none and version == posting.notice.version { holder = walker }
+      if version < posting.notice.version { @older_last_held = world.now }
+    }
+
     if Int(walker) == posting.poster or @visits.has(walker) { continue }
 
     // Someone who was already standing at the home point has no trip to be saved.

@@ -161,6 +161,28 @@ test "no visit, telling, arrival or return counts once the next version is poste
   }
 }
 
+test "someone is misled who knew only an older version by the very second of arriving" {
+  (told_older, time, verdict) =
+    each((20, 21, Verdict.misled), (20, 20, :in_time), (21, 22, :too_late))
+  told = Told { time, by: PhoneId(0) }
+  expect Visit { entered: 0, reached_home: 20, told, told_older }.verdict() == verdict
+}
+
+test "a poster can be misled by their own older version, however many came between" {
+  people = """
+    walk ann at 0:00 speed 1 route museum east museum
+    walk bo  at 0:00 speed 1 route cafe wait 10m
+    """
+  notices = """
+    notice moved by ann at 0:00:10 home museum radius 100 lifetime 1h says Moved
+    update moved by bo at 0:01 says Moved back
+    withdraw moved by bo at 0:02
+    """
+  outcome = simulate(on_the_road(people, notices), 8, Conditions { range: 1000 })[2]
+  expect outcome.visits.values() == [Visit { entered: 300, reached_home: 400, told_older: 10 }]
+  expect outcome.visits.values()[0].verdict() == :misled and outcome.older_last_held == 400
+}
+
 type Small = Int where 0 <= it <= 3
 
 const range = 3000
@@ -303,7 +325,7 @@ test "random towns have every verdict and every cause of loss, and notices that 
     outcomes.append(simulate(random_town(seed), 2, Conditions { range }))
   }
 
-  for verdict in Verdict.all {
+  for verdict in [Verdict.in_time, :too_late, :untold] {
     expect outcomes.any(outcome => outcome.visits.any((_, visit) => visit.verdict() == verdict))
   }
 

@@ -3,6 +3,7 @@ import printf
 import unicode
 import ./input { clock_text }
 import ./neighbors { PhoneId }
+import ./notice { Version }
 import ./outcomes { Outcome, Verdict, Visit }
 import ./postings { Posting }
 import ./simulation { Scenario }
@@ -30,7 +31,11 @@ fn section(scenario: Scenario, posting: Posting, outcome: Outcome) -> Text {
   }
 
   lines.push(death(scenario, posting, outcome))
-  lines.push(totals(outcome.visits.values()))
+  if outcome.older_last_held is some(time) {
+    lines.push("An older version was last held in the area at {clock_text(time)}.")
+  }
+
+  lines.push(totals(outcome.visits.values(), posting.notice.version))
 
   summary = lines.map(line => "{printf.replace_control_chars(line)}\n").join("")
   if outcome.visits.is_empty() { summary } else { "{summary}\n{visit_table(scenario, outcome)}" }
@@ -61,10 +66,11 @@ fn death(scenario: Scenario, posting: Posting, outcome: Outcome) -> Text {
   "Died out early at {clock_text(loss.time)}, when {name_of(scenario, loss.holder)} {what}."
 }
 
-fn totals(visits: [Visit]) -> Text {
+fn totals(visits: [Visit], version: Version) -> Text {
   if visits.is_empty() { return "Nobody else was in its area." }
 
-  counts = Verdict.all.map(verdict => {
+  verdicts = Verdict.all.filter(verdict => version > 1 or verdict is not :misled)
+  counts = verdicts.map(verdict => {
     "{visits.count(visit => visit.verdict() == verdict).with_commas()} {verdict.text}"
   })
 

@@ -150,7 +150,10 @@ test "every count in a totals line has commas" {
   visits = List.filled(1173, Visit { entered: 0, told })
     + List.filled(1000, Visit { entered: 0, reached_home: 4, told })
     + List.filled(2001, Visit { entered: 0 })
-  expect totals(visits) == "4,174 visitors: 1,173 in time, 1,000 too late, 2,001 never told."
+  expect totals(visits, 1) == "4,174 visitors: 1,173 in time, 1,000 too late, 2,001 never told."
+
+  misled = List.filled(1000, Visit { entered: 0, reached_home: 4, told_older: 0 })
+  expect totals(misled, 2) == "1,000 visitors: 0 in time, 0 too late, 0 never told, 1,000 misled."
 }
 
 test "a gap of one second is reported" {
