@@ -84,7 +84,15 @@ test "a damaged file is run or refused, and never crashes the program" (
   position: u16,
   new_byte: u8?,
 ) with scenarios {
-  (name, text) = each(("map", map_text), ("walks", walks_text), ("notices", notices_text))
+  (name, text) = each(
+    ("map", map_text),
+    ("walks", walks_text),
+    ("notices", notices_text),
+    (
+      "notices",
+      "{notices_text}\nupdate door by bo at 9:00:05 says No\nwithdraw door by ann at 9:00:09",
+    ),
+  )
   var damaged = copy text.bytes
   index = Int(position) % damaged.size
   if new_byte is some(byte) { damaged[index] = byte } else { damaged.truncate(index) }

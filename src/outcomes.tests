@@ -2,7 +2,9 @@ import random
 import ./input { clock_text }
 import ./postings { Posting }
 import ./radio { Percent }
-import ./towns { are_within, on_the_road, random_town, scenario_of, straight_street }
+import ./towns {
+  are_within, index_of, next_time, on_the_road, random_town, scenario_of, straight_street,
+}
 
 const moved = "notice moved by ann at 0:00:10 home museum radius 100 lifetime 5m says Moved"
 
@@ -189,9 +191,9 @@ const range = 3000
 
 // What the phones had at the end of each second.
 data Record {
-  held: Set<(Int, Int, Int)> = Set(),         // a notice, a walker and a second
+  held: Set<(Int, Int, Int)> = Set(),         // a posting, a walker and a second
   full: Set<(Int, Int)> = Set(),              // a walker and a second
-  first_shown: Map<(Int, Int), Int> = Map(),  // by notice and walker
+  first_shown: Map<(Int, Int), Int> = Map(),  // by posting and walker
 }
 
 fn record_of(scenario: Scenario, capacity: Capacity, conditions: Conditions) -> Record {
@@ -199,15 +201,25 @@ fn record_of(scenario: Scenario, capacity: Capacity, conditions: Conditions) -> 
   simulation.run(scenario, capacity, conditions, world => {
     for walker, phone in world.phones {
       notices = phone.memory.notices
-      for notice in notices { record.held.add((Int(notice.id), Int(walker), world.now)) }
+      for notice in notices {
+        record.held.add((index_of(scenario, notice.id, notice.version), Int(walker), world.now))
+      }
+
       if notices.size == capacity { record.full.add((Int(walker), world.now)) }
-      for id, _ in phone.beacon().shown {
-        _ = record.first_shown.get_or_insert((Int(id), Int(walker)), world.now)
+      for id, version in phone.beacon().shown {
+        _ = record.first_shown.get_or_insert(
+          (index_of(scenario, id, version), Int(walker)),
+          world.now,
+        )
       }
     }
   })
 
   record
+}
+
+fn Record.knew(self, posting: Int, walker: Int, now: Int) -> Bool {
+  @first_shown.get((posting, walker)) is some(time) and time <= now
 }
 
 // The run is recorded, and then each answer is looked up in the record and the walks.
@@ -222,12 +234,15 @@ test "the outcomes match a record of the whole run" (
   record = record_of(scenario, spare + 1, conditions)
   for id, outcome in simulate(scenario, spare + 1, conditions) {
     posting = scenario.postings[id]
-    (area, expires) = (posting.notice.area, posting.notice.expires)
-    lifetime = List.filled_by(expires - posting.time, age => posting.time + age)
-    var present = Set<Int>()
+    (area, until) = (posting.notice.area, next_time(scenario, posting) else posting.notice.expires)
+    lifetime = List.filled_by(until - posting.time, age => posting.time + age)
+    older =
+      List.filled_by(posting.notice.version - 1, n => index_of(scenario, posting.notice.id, n + 1))
+    var present = Set<Int>(), stale = List<Int>()
     for walker, walk in scenario.walks {
       inside = lifetime.filter(now => walk.position(now) is some(point) and area.contains(point))
       present.extend(inside.filter(now => record.held.has((id, walker, now))))
+      stale.extend(inside.filter(now => older.any(other => record.held.has((other, walker, now)))))
 
       visit = outcome.visits.get(PhoneId(walker))
       if walker == posting.poster {
@@ -240,18 +255,32 @@ test "the outcomes match a record of the whole run" (
       })
 
       expect visit?.entered == inside.first() and visit?.reached_home == arrivals.first()
-      expect visit?.told?.time == record.first_shown.get((id, walker))
+      was_told = record.knew(id, walker, until - 1)
+      expect visit?.told?.time == if was_told { record.first_shown.get((id, walker)) } else { none }
+
+      was_misled = arrivals.first() is some(arrival)
+        and older.any(other => record.knew(other, walker, arrival))
+        and not record.knew(id, walker, arrival)
+      expect (visit?.verdict() == :misled) == was_misled
     }
 
+    expect outcome.older_last_held == stale.max()
+
     end = (present.keys().max() else posting.time - 1) + 1
-    expect end == if outcome.presence is :lost(last) { last.time } else { expires }
+    expect end == if outcome.presence is :lost(last) { last.time } else { until }
     expect outcome.gap_seconds == end - posting.time - present.size
   }
 }
 
 // Whether the walker had the notice at the point in that second when copies are sent.
-fn Record.could_send(self, posting: Posting, giver: Int, sent: Int, has_delays: Bool) -> Bool {
-  id = Int(posting.notice.id)
+fn Record.could_send(
+  self,
+  id: Int,
+  posting: Posting,
+  giver: Int,
+  sent: Int,
+  has_delays: Bool,
+) -> Bool {
   if @held.has((id, giver, sent - 1)) { return true }
   if giver == posting.poster and sent == posting.time { return true }
 
@@ -278,7 +307,7 @@ test "whoever is named as telling had the notice, and was in its area and in ran
       sending_times = List.filled_by(min(max_delay, told.time) + 1, ago => told.time - ago)
       expect told.by != walker
       expect sending_times.any(sent => {
-        record.could_send(posting, Int(told.by), sent, has_delays: max_delay > 0)
+        record.could_send(id, posting, Int(told.by), sent, has_delays: max_delay > 0)
           and are_within(giver.position(sent), area.home, area.radius)
           and are_within(giver.position(sent), receiver.position(sent), range)
       })
@@ -325,7 +354,7 @@ test "random towns have every verdict and every cause of loss, and notices that 
     outcomes.append(simulate(random_town(seed), 2, Conditions { range }))
   }
 
-  for verdict in [Verdict.in_time, :too_late, :untold] {
+  for verdict in Verdict.all {
     expect outcomes.any(outcome => outcome.visits.any((_, visit) => visit.verdict() == verdict))
   }
 
@@ -335,4 +364,5 @@ test "random towns have every verdict and every cause of loss, and notices that 
 
   expect outcomes.any(outcome => outcome.presence is :held_by(_))
   expect outcomes.any(outcome => outcome.gap_seconds > 0)
+  expect outcomes.any(outcome => outcome.older_last_held is not none)
 }

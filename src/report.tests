@@ -1,7 +1,7 @@
 import ./input { clock_time }
 import ./notice { Second }
 import ./radio { Conditions }
-import ./towns { on_the_road, random_town }
+import ./towns { next_time, on_the_road, random_town }
 
 const moved =
   "notice moved by ann at 0:00 home museum radius 100.5 lifetime 5m says Use the side door."
@@ -105,9 +105,17 @@ test "the outcomes of a random town can be read back from its report" (seed: Int
   expect sections.size == results.size
 
   for index, outcome in results {
-    (posting, lines) = (scenario.postings[index], sections[index].lines())
-    says = posting.notice.text else panic("nothing is withdrawn")
-    expect report.contains("{posting.name}: {says}\nPosted by {lines[0]}\n")
+    posting = scenario.postings[index]
+    (id, version) = (Int(posting.notice.id), posting.notice.version)
+    place =
+      scenario.postings.count(other => (Int(other.notice.id), other.notice.version) < (id, version))
+    lines = sections[place].lines()
+    title = match posting.notice.text {
+      none => ", withdrawn."
+      some(says) => if version > 1 { ", version {version}: {says}" } else { ": {says}" }
+    }
+
+    expect report.contains("{posting.name}{title}\nPosted by {lines[0]}\n")
     expect lines[0].starts_with("w{posting.poster} at {clock_text(posting.time)},")
 
     gaps = lines.filter(line => line.starts_with("Missing"))
@@ -117,25 +125,32 @@ test "the outcomes of a random town can be read back from its report" (seed: Int
     ending = lines[1 + gaps.size]
     if outcome.presence is :lost(_) {
       expect read_presence(ending) == outcome.presence
+    } else if next_time(scenario, posting) is some(time) {
+      expect ending == "Replaced at {clock_text(time)}."
     } else {
       expect ending.starts_with("Died out at {clock_text(posting.notice.expires)},")
     }
+
+    stale = lines[2 + gaps.size].strip_prefix("An older version was last held in the area at ")
+    expect stale.map(time => clock_time(time.trim_suffix("."))) == outcome.older_last_held
+    totals_line = gaps.size + if stale is none { 2 } else { 3 }
 
     // The table lies between two blank lines, below its headings.
     rows = if outcome.visits.is_empty() {
       []
     } else {
-      lines[5 + gaps.size..].split_where(line => line.is_empty())[0]
+      lines[totals_line + 3..].split_where(line => line.is_empty())[0]
     }
 
-    expect rows.map(row => read_visit(row))
-      == outcome.visits.map((walker, visit) => (walker, visit, "{visit.verdict().text}"))
-
-    counts = ["in time", "too late", "never told"].map(result => {
-      "{rows.count(row => row.ends_with(result))} {result}"
+    expect rows.map(row => read_visit(row)) == outcome.visits.map((walker, visit) => {
+      (walker, Visit { ..visit, told_older: none }, "{visit.verdict().text}")
     })
 
-    totals = lines[2 + gaps.size]
+    kinds = ["in time", "too late", "never told", "misled"]
+    counts = kinds.first_items(if version == 1 { 3 } else { 4 })
+      .map(result => { "{rows.count(row => row.ends_with(result))} {result}" })
+
+    totals = lines[totals_line]
     if rows.is_empty() {
       expect totals == "Nobody else was in its area."
     } else {

@@ -1,6 +1,6 @@
 import ./notice { Notice }
 import ./radio { Percent }
-import ./towns { are_within, on_the_road, random_town }
+import ./towns { are_within, index_of, on_the_road, random_town }
 
 // When each walker was told, and by whom.
 fn tellings(scenario: Scenario, conditions: Conditions, capacity: Capacity = 8) -> List<Text> {
@@ -86,16 +86,52 @@ test "every phone keeps the rules, whatever the radio does" (
       (had, has) = (before.get_or_insert(id, []), phone.memory.notices)
       expect phone.now == now and has.size <= spare + 1
       for held in has {
-        expect held == scenario.postings[Int(held.id)].notice and now < held.expires
+        original = scenario.postings[Int(held.id)].notice
+        expect held == scenario.postings[index_of(scenario, held.id, held.version)].notice
+        expect held.area == original.area
+          and held.expires == original.expires
+          and now < held.expires
         expect has.count(other => other.id == held.id) == 1
         expect had.has(held) or scenario.is_inside(id, held.id, now)
       }
 
-      for dropped in had.filter(held => now < held.expires and not has.has(held)) {
+      for dropped in had.filter(held => now < held.expires and not phone.memory.has(held.id)) {
         expect has.size == spare + 1
         if scenario.is_inside(id, dropped.id, now) {
           expect has.all(held => scenario.is_inside(id, held.id, now))
         }
+      }
+
+      before[id] = has
+    }
+  })
+}
+
+test "no phone goes back, or loses a notice by a swap, however late messages arrive" (
+  seed: Int,
+  spare: Small,
+) {
+  scenario = random_town(seed)
+  conditions = Conditions { range: 3000, loss: 10, max_delay: each(0, 3, 40), seed }
+  var latest = Map<(PhoneId, NoticeId), Int>(), before = Map<PhoneId, List<NoticeId>>()
+  run(scenario, spare + 1, conditions, world => {
+    posts = world.posted.map(index => scenario.postings[index])
+    news = posts.map(post => (PhoneId(post.poster), post.notice.id, post.notice.version))
+      + world.told.map(telling => (telling.to, telling.notice, telling.version))
+    for (walker, notice, version) in news {
+      expect version > (latest.get((walker, notice)) else 0)
+      latest[(walker, notice)] = version
+    }
+
+    for id, phone in world.phones {
+      for held in phone.memory.notices { expect held.version == latest[(id, held.id)] }
+      for notice, version in phone.beacon().shown { expect version == latest[(id, notice)] }
+
+      // Only another notice can push one out.
+      (had, has) = (before.get_or_insert(id, []), phone.memory.notices.map(held => held.id))
+      if has.all(notice => had.has(notice)) {
+        expect has.size
+          == had.count(notice => world.now < scenario.postings[Int(notice)].notice.expires)
       }
 
       before[id] = has

@@ -2,10 +2,11 @@
 import random
 import ./geometry { Point }
 import ./input { clock_text }
-import ./postings
+import ./notice { NoticeId, Version }
+import ./postings { Posting }
 import ./simulation { Scenario }
 import ./streets
-import ./walks
+import ./walks { Walk }
 
 pub fn scenario_of(map_text: Str, walks_text: Str, notices_text: Str) -> Scenario {
   map = streets.parse(map_text)
@@ -31,7 +32,8 @@ pub fn on_the_road(walks_text: Str, notices_text: Str) -> Scenario {
   scenario_of(road, walks_text, notices_text)
 }
 
-// Nine corners, 40 m apart, with walkers who wander among them and post overlapping notices.
+// Nine corners, 40 m apart, with walkers who wander among them and post overlapping notices. About
+// half of those are then updated or withdrawn.
 pub fn random_town(seed: Int) -> Scenario {
   var rng = random.new(seed), map = "", people = "", notices = ""
   for n in 0..9 { map.add("place p{n} {n % 3 * 40 - 40} {n / 3 * 40 - 40}\n") }
@@ -60,7 +62,43 @@ pub fn random_town(seed: Int) -> Scenario {
     notices.add(" radius {radius} lifetime {rng.between(1, 150)}s says More news\n")
   }
 
+  originals = scenario_of(map, people, notices)
+  for posting in originals.postings {
+    if rng.below(2) == 0 {
+      notices.add(random_changes(edit rng, posting, originals.walks))
+    }
+  }
+
   scenario_of(map, people, notices)
+}
+
+// Each is by anyone who's in the area. Some come so close together that their copies cross.
+fn random_changes(edit rng: random.Rng, original: Posting, people: [Walk]) -> Text {
+  area = original.notice.area
+  var lines = "", time: Int = original.time
+  loop {
+    time += if rng.below(3) == 0 { 1 } else { rng.between(2, 40) }
+    if time >= original.notice.expires { return lines }
+    present = people.filter(walk => are_within(walk.position(time), area.home, area.radius))
+    poster = rng.choice(present) else continue
+    change = "{original.name} by {poster.name} at {clock_text(time)}"
+    if rng.below(4) == 0 { return "{lines}withdraw {change}\n" }
+    lines.add("update {change} says News at {time}\n")
+  }
+}
+
+// Which of the postings is that version, if there is one.
+pub fn find_version(scenario: Scenario, id: NoticeId, version: Version) -> Size? {
+  scenario.postings.find_where(each => each.notice.id == id and each.notice.version == version)
+}
+
+pub fn index_of(scenario: Scenario, id: NoticeId, version: Version) -> Size {
+  find_version(scenario, id, version) else panic("that version was never posted")
+}
+
+// When the next version is posted. This doesn't go by what the program noted in the posting.
+pub fn next_time(scenario: Scenario, posting: Posting) -> Int? {
+  scenario.postings[try find_version(scenario, posting.notice.id, posting.notice.version + 1)].time
 }
 
 // The names p0 to p`last`, in order.
