@@ -105,6 +105,10 @@ fn Outcome.observe(edit self, posting: Posting, walks: [Walk], world: World) {
     :lost(_) => every _, each in world.phones { not holds(each, posting.notice) }
   }
 
+  // This second is noted exactly when a phone in the area has an older version.
+  spec has_stale = any _, each in world.phones { holds_older(each, posting.notice) }
+  claim @older_last_held == if has_stale { world.now } else { old @older_last_held }
+
   // A loss is dated when it's first seen, and is put down to the holder of the second before.
   claim if @presence is :lost(latest) {
     match old @presence {
@@ -136,7 +140,12 @@ fn Outcome.observe(edit self, posting: Posting, walks: [Walk], world: World) {
   var holder: PhoneId? = none
   for walker, phone in world.phones {
     if not area.contains(phone.motion.position) { continue }
-    if phone.memory.version_of(id) is some(version) {
+
+    // A phone has only one version, so that one settles both questions.
+    held = phone.memory.version_of(id)
+    prove holds(phone, posting.notice) == (held == posting.notice.version)
+    prove holds_older(phone, posting.notice) == (held is some(n) and n < posting.notice.version)
+    if held is some(version) {
       if holder is none and version == posting.notice.version { holder = walker }
       if version < posting.notice.version { @older_last_held = world.now }
     }
@@ -160,6 +169,11 @@ fn Outcome.observe(edit self, posting: Posting, walks: [Walk], world: World) {
 spec fn holds(phone: Phone, notice: Notice) -> Bool {
   notice.area.contains(phone.motion.position)
     and any held in phone.memory.notices { held.id == notice.id and held.version == notice.version }
+}
+
+spec fn holds_older(phone: Phone, notice: Notice) -> Bool {
+  notice.area.contains(phone.motion.position)
+    and any held in phone.memory.notices { held.id == notice.id and held.version < notice.version }
 }
 
 fn cause_of_loss(last_holder: read Phone?, notice: Notice) -> Cause {

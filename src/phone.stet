@@ -17,11 +17,29 @@ pub type Phone {
   // No notice outlives its lifetime.
   claim every held in @memory.notices { @now < held.expires }
 
-  // No notice takes up two places.
+  // No notice takes up two places, even in two versions.
   claim every held in @memory.notices { @memory.notices.count(other => other.id == held.id) == 1 }
 
   // Nobody who was last heard more than 30 seconds ago counts as nearby.
   claim every _, heard in @neighbors.latest { @now - 30 <= heard.at <= @now }
+
+  // What it holds is the latest version that its owner has been told.
+  claim every held in @memory.notices {
+    @shown.get(held.id) is some(known)
+      and known.version == held.version
+      and held.expires <= known.expires
+  }
+
+  // It never goes back: until a notice expires, the version that was told only rises.
+  claim every pub method {
+    every id: NoticeId {
+      if (old @shown).get(id) is some(was) and @now < was.expires {
+        @shown.get(id) is some(known)
+          and known.version >= was.version
+          and known.expires >= was.expires
+      }
+    }
+  }
 
 // The latest version of a notice that the owner has been told, and when the notice expires.
 pub data Known { version: Version, expires: Second }
@@ -201,8 +219,7 @@ pub fn Phone.post(edit self, notice: Notice) {
   claim @showed_just(old @shown, notice)
   claim identical(self, Phone { ..old self, memory: @memory, shown: @shown })
 
-  @show(notice)
-  if @memory.has(notice.id) { @memory.swap_version(notice) } else { @keep(notice) }
+  @take_in(notice, deserves_a_place: true)
 }
 
 // The phone checks the place, the time and the version for itself, since the sender went by an
@@ -244,13 +261,7 @@ pub fn Phone.receive(edit self, notice: Notice) -> Receipt {
   if not notice.may_be_copied(@motion.position, @now) or @is_stale(notice) { return :refused }
 
   is_news = @is_news(notice)
-  @show(notice)
-  if @memory.has(notice.id) {
-    if is_news { @memory.swap_version(notice) }
-  } else if @deserves_a_place(notice) {
-    @keep(notice)
-  }
-
+  @take_in(notice, @deserves_a_place(notice))
   if is_news { :news } else { :already_known }
 }
 
@@ -261,12 +272,6 @@ pub fn Phone.is_news(self, notice: Notice) -> Bool {
 
 fn Phone.is_stale(self, notice: Notice) -> Bool {
   @shown.get(notice.id) is some(known) and notice.version < known.version
-}
-
-// No copy can make the phone forget a version sooner, or an older one could then get back in.
-fn Phone.show(edit self, notice: Notice) {
-  expires = max(notice.expires, @shown.get(notice.id)?.expires else notice.expires)
-  @shown[notice.id] = Known { version: notice.version, expires }
 }
 
 // It's 0 if the owner has been told none.
@@ -357,9 +362,20 @@ fn Phone.worth_here(self, notice: Notice) -> Worth {
   notice.worth(@motion, @now, @neighbors.holders(notice))
 }
 
-fn Phone.keep(edit self, notice: Notice) {
+// Tells the owner. A newer version takes the older one's place, and so needn't deserve its own.
+fn Phone.take_in(edit self, notice: Notice, deserves_a_place: Bool) {
   require @now < notice.expires
-  proved require not @memory.has(notice.id)
+  proved require not @is_stale(notice)
 
-  @memory.add(notice, @motion.position, held => held.worth(@motion, @now, @neighbors.holders(held)))
+  if @memory.has(notice.id) {
+    if @is_news(notice) { @memory.swap_version(notice) }
+  } else if deserves_a_place {
+    @memory.add(notice, @motion.position, held => {
+      held.worth(@motion, @now, @neighbors.holders(held))
+    })
+  }
+
+  // No copy can make the phone forget a version sooner, or an older one could then get back in.
+  expires = max(notice.expires, @shown.get(notice.id)?.expires else notice.expires)
+  @shown[notice.id] = Known { version: notice.version, expires }
 }

@@ -86,6 +86,17 @@ fn read_change(words: [Str]) -> Change? {
 }
 
 fn Posting.followed_by(self, change: Change, walks: [Walk]) -> Posting {
+  claim if succeeds {
+    @notice.text is not none and @time < result.time < @notice.expires
+  }
+
+  claim if succeeds {
+    result.notice.id == @notice.id
+      and result.notice.version == @notice.version + 1
+      and result.notice.area == @notice.area
+      and result.notice.expires == @notice.expires
+  }
+
   if @notice.text is none { fail invalid("{@name} has already been withdrawn") }
   if change.time <= @time {
     fail invalid("this has to be after the previous version, at {input.clock_text(@time)}")
