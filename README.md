@@ -70,6 +70,33 @@ late.
 
     notice entrance by guard at 10:00 home museum radius 160 lifetime 45m says Use the garden door.
 
+## Updates and withdrawals
+Any walker who is in the area can post the next version of a notice from an earlier line, even if
+they never had it. It keeps the area and the expiry. Its time has to be after the previous version's
+and before the expiry, and nothing can follow a withdrawal.
+
+    update entrance by farah at 10:16 says The main entrance is open again.
+    withdraw entrance by hana at 10:25
+
+example/updated.notices has that update, and can be run in place of example/morning.notices. Each
+version has its own section, which covers the seconds from its posting until the next version's, or
+the expiry. So the first now says `Replaced at 10:16:00.`, and this is the second:
+
+    entrance, version 2: The main entrance is open again.
+    Posted by farah at 10:16:00, for 160 m around museum, until 10:45:00.
+    Died out early at 10:22:49, when farah carried the last copy out of the area.
+    An older version was last held in the area at 10:20:05.
+    4 visitors: 0 in time, 0 too late, 3 never told, 1 misled.
+
+    walker  entered   told      by     at home point  result
+    dara    10:16:00  -         -      -              never told
+    goran   10:16:00  10:20:06  farah  10:18:07       misled
+    hana    10:22:31  -         -      10:25:12       never told
+    ivo     10:31:16  -         -      10:33:29       never told
+
+A walker is misled if, when they reached the home point, they had been told an older version and not
+this one. Posting a version counts as being told it.
+
 ## What each phone does
 A phone (src/phone.stet) knows the time, its own position and what it hears. Each second, it:
 
@@ -83,41 +110,58 @@ A phone (src/phone.stet) knows the time, its own position and what it hears. Eac
    notice whose area it has left, or else whichever is worth least, which may be the new one. Its
    owner is told either way.
 
+Versions, including withdrawals, travel and take room as notices do. A newer one takes the place of
+the older one that a phone holds, and nothing else is dropped. Once its owner has been told a
+version, a phone refuses older ones. Until then it goes on handing on what it has.
+
 ## What's proved and what's tested
 **Proved of every phone,** by its own position and clock, whatever it hears:
 - It sends or accepts a copy only while it's inside the area and the lifetime hasn't ended. It sends
   only to a phone whose beacon put it inside too.
 - It never holds an expired notice. What it sends is exactly a notice that it holds, and what it
   keeps is exactly what it was given, so handing a notice on never extends its lifetime.
-- It never holds more than its capacity, or two copies of a notice, and drops a live notice only
-  when it's full. If it has left the area of any notice that it holds, it drops none whose area it's
-  still in. Otherwise it drops the one that's worth least, and among equals the first to expire.
-- It keeps a copy that it accepts and lacks if it has room, or if the copy is worth more than one
-  that it holds, and not otherwise. A copy never pushes out a notice that's at least as scarce,
-  lasts at least as long, and whose area the phone is likely to be in for at least as long.
-- A copy that it accepts is news exactly when its owner hasn't yet been told of that notice.
-- Its beacon gives its true time, motion and notices. It asks for all that it lacks, except that a
-  full phone only asks for news. A notice whose area it has left counts as room.
+- It never goes back. It remembers the latest version that its owner was told until that expires,
+  holds and sends no other, and refuses older ones without showing them.
+- A newer version that's posted or accepted takes the place of the one that it holds, and its other
+  notices stay as they were.
+- It never holds more than its capacity, or two copies or versions of a notice. Apart from such a
+  swap, it drops a live notice only when it's full. If it has left the area of any notice that it
+  holds, it drops none whose area it's still in. Otherwise it drops the one that's worth least, and
+  among equals the first to expire.
+- If it holds no version of a copy that it accepts, it keeps it if it has room, or if the copy is
+  worth more than one that it holds, and not otherwise. A copy never pushes out another notice
+  that's at least as scarce, lasts at least as long, and whose area the phone is likely to be in for
+  at least as long.
+- A copy that it accepts is news exactly when its owner hasn't yet been told that version.
+- Its beacon gives its true time, motion, notices and versions. It always asks for news, and never
+  for an older version. It asks for a version that it gave up exactly when it has room. A notice
+  whose area it has left counts as room.
 - If there's a copy that it may send to a neighbor who wants it, it sends one, and no other is worth
   more. The neighbors are those that it heard in this second, by a beacon newer than the last that
   it remembers from them.
 - A copy's worth and the likely stay are just as described above, and it's worth nothing to someone
   whose heading has taken them off the map. The nearby holders are the phones heard in the last 30
-  seconds whose latest beacon had them holding the notice in its area.
+  seconds whose latest beacon had them holding that version or a later one in its area.
 
 These proofs stop at the phone. They don't show that it's given its true position, that what it
 sends arrives, or that people walk on as predicted.
 
-**Proved of the outcomes,** each time that a notice's area is looked at:
-- The notice is counted as missing exactly when no phone in the area has it.
-- Everyone there but the poster is listed as a visitor, from the first look that finds them. Nobody
+**Proved of each update or withdrawal** that's accepted: it has the area and the expiry of the
+version that it follows, and the next number. That version isn't a withdrawal, and the time is after
+its posting and before the expiry. Finding that version in the file, checking the poster, and that
+every sound change is accepted are only tested. Phones trust the area and the expiry in a copy.
+
+**Proved of the outcomes,** each time that a version's area is looked at:
+- The version is counted as missing exactly when no phone in the area has that very one.
+- An older version is noted as held exactly when a phone in the area has one.
+- Everyone there but its poster is listed as a visitor, from the first look that finds them. Nobody
   else is added, and nobody is taken off or marked as told.
 - A loss is put down to the holder at the look before. Its cause is that their phone is off, or else
   that it's outside the area, or else that it dropped the notice.
 
-It's also proved that a verdict follows from the times when the walker was told and reached the home
-point. Finding those times, who told them and the gaps is only tested, and so is looking at each
-live notice in each second.
+It's also proved that a verdict follows from the times when the walker was told this version, was
+first told an older one and reached the home point. Finding those times, who told them and the gaps
+is only tested, and so is looking at each version in just the seconds of its section.
 
 **Proved of each leg of a route** that's accepted, from one named place to the next: its places are
 reached in order, never sooner than the speed allows and less than a second later, counting the
@@ -125,12 +169,14 @@ distance already covered. Measuring streets, finding the way, carrying the dista
 starting afresh after a wait, and where the walker is in each second are only tested.
 
 **Also only tested:** the radio, the loop that drives the phones, reading the files, the report's
-text, and that ties between receivers are spread out. On random towns, tests check:
+text, and that ties between receivers are spread out. On random towns, with updates and withdrawals,
+tests check:
 - With lost and late messages, the spec's three rules against where the walkers really were, and
   each outcome against a record of the whole run. That includes that whoever is named under "by" had
   the notice and was in radio range, and who lost the last copy and how.
 - What every phone holds, and who is told by whom, second by second, against a plain loop over the
   same phones. That's done with no radio, and again over the real one with losses and delays.
+- With delays of up to 40 seconds, that no phone goes back, or loses a notice by a swap.
 - With delays and no loss, that beacons arrive in time.
 - That the printed report reads back as the outcomes.
 
@@ -141,8 +187,9 @@ Other random tests check:
 - Each position and arrival on a walk with turns and waits, against a plain second-by-second one.
 - That just those who walk onto or over the home point reach it.
 
-**Checked as it runs:** a notice is posted inside its area while it's live, and only a visitor is
-told. A bug there, or an overflow or a bad index, stops the program, which isn't proved impossible.
+**Checked as it runs:** a version is posted inside its area while it's live, by someone to whom it's
+news, and only a visitor is told the current version. A bug there, or an overflow or a bad index,
+stops the program, which isn't proved impossible.
 
 A city with 3,000 walkers and 100 notices takes about 6 seconds. Time grows with the square of how
 many phones are in range of each other: two minutes of 1,000 people on one spot takes about 20.
