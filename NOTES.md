@@ -62,9 +62,9 @@ None.
   their cause.
 - A last holder who leaves the area and drops the notice in the same second has carried it out.
 - Only the exact home point counts as reached.
-- Someone who's already standing at the home point when a version is posted hasn't arrived there, and
-  so isn't late. Someone whose walk begins there has. So has someone whose street runs exactly over
-  it, even without naming it. The time of an arrival is rounded up to a whole second.
+- Someone who's already standing at the home point when a version is posted hasn't arrived there,
+  and so isn't late. Someone whose walk begins there has. So has someone whose street runs exactly
+  over it, even without naming it. The time of an arrival is rounded up to a whole second.
 - A home that a street runs over without listing it is reached when the walker, moving evenly
   between the street's own places, gets there. That can be a second later than if the street listed
   it: 60 m along a 100 m street, at speed 1.2, is reached after 51 seconds and not 50.
