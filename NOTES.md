@@ -1,7 +1,10 @@
 # Notes
 
 ## Open questions about the spec
-None.
+- Should an urgent notice outlast an ordinary one even after the phone has left its area? The ticket
+  on urgency says that a phone would rather lose an ordinary notice, but SPEC.md says that those
+  whose areas it has left go first (rule 4). Where they clash, rule 4 is kept: the urgent notice is
+  dropped before an ordinary one whose area the phone is in, even a copy that has just arrived.
 
 ## Rules that must always hold
 1. A notice is never copied outside its area.
@@ -25,6 +28,9 @@ None.
     notice. A swap isn't a drop, so rule 4 doesn't stand in its way.
 11. Every rule about notices holds for each version, including a withdrawal, and no update or
     withdrawal changes the area or the expiry.
+12. A phone that holds an ordinary notice never turns down an urgent copy for lack of room.
+13. Every copy and every version of a notice is exactly as urgent as the original.
+14. Urgency makes no difference to the report on files that have no urgent notice.
 
 ## Other rules
 - "In time" means no later than the walker's first arrival at the notice's home point. Someone who
@@ -38,10 +44,15 @@ None.
 - The edge of an area is inside it. A notice is live from the second when it's posted, and no longer
   in the second when it expires.
 - A phone keeps a notice after leaving its area, until it expires or the room is needed.
-- A full phone always keeps what its owner posts, though a later copy can push that out.
-- A full phone isn't sent a notice that it has given up, until its beacon says that it has room.
-- Among notices whose areas it has left, or that are worth the same, a phone drops the one that
-  expires soonest. But a new copy only pushes out one whose area it's in by being worth more.
+- A full phone always keeps what its owner posts, even an ordinary notice that costs it an urgent
+  one, though a later copy can push that out.
+- A full phone isn't sent a notice that it has given up, even an urgent one, until its beacon says
+  that it has room. An ordinary notice whose area it's in doesn't count as room.
+- Among notices whose areas it has left, as among those whose areas it's in, a phone drops ordinary
+  ones before urgent ones, whatever their worth or expiry.
+- Among equally urgent notices whose areas it has left, or that are worth the same, a phone drops
+  the one that expires soonest. But a new copy only pushes out one whose area it's in by being more
+  urgent, or as urgent and worth more.
 - A nearby holder is a phone that was heard in the last 30 seconds, holding that version or a later
   one in its area.
 - What's posted in the same second is posted in the order of the file's lines, whatever the order of
@@ -50,7 +61,7 @@ None.
 - Versions go by their numbers, and not their words. Someone can be misled by an older version that
   says the same as this one.
 - A holder who is leaving counts in full until they're out of the area, and a full phone turns down
-  a copy that's worth only as much as its worst, even if that's the last copy.
+  a copy that only equals its worst in urgency and worth, even if that's the last copy.
 - Range is judged when a message is sent, so a delayed one can arrive after the phones have parted.
 - A neighbor whose late beacon was sent in the area, but who should have left by now, is the last
   choice for a copy. They're still sent one if nobody else wants any, since they may have stopped.
