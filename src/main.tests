@@ -88,6 +88,7 @@ test "a damaged file is run or refused, and never crashes the program" (
     ("map", map_text),
     ("walks", walks_text),
     ("notices", notices_text),
+    ("notices", notices_text.replace("says", "urgent says")),
     (
       "notices",
       "{notices_text}\nupdate door by bo at 9:00:05 says No\nwithdraw door by ann at 9:00:09",
@@ -458,4 +459,50 @@ test "a change that can't be posted is reported with its line" with scenarios {
   )
   expected = CommandResult { exit_code: 1, stderr: "notices: notices:{mistake}\n" }
   expect_on_the_street(people, "{door}\n{changes}", "", expected)
+}
+
+test "a notice that's only called urgent is ordinary" with scenarios {
+  people = """
+    walk guard at 10:00 speed 1 route museum wait 10s
+    walk ana at 10:00 speed 1 route museum wait 20m
+    walk ben at 10:01 speed 1 route gate museum
+    """
+  notices = """
+    notice urgent by guard at 10:00 home museum radius 100 lifetime 5m says urgent says nothing here.
+    notice sale by ana at 10:00 home museum radius 100 lifetime 15m says Half price.
+    """
+  sections = """
+    urgent: urgent says nothing here.
+    Posted by guard at 10:00:00, for 100 m around museum, until 10:05:00.
+    Died out early at 10:00:11, when guard finished walking with the last copy in the area.
+    2 visitors: 1 in time, 0 too late, 1 never told.
+
+    walker  entered   told      by     at home point  result
+    ana     10:00:00  10:00:00  guard  10:00:00       in time
+    ben     10:01:00  -         -      10:02:40       never told
+
+    sale: Half price.
+    Posted by ana at 10:00:00, for 100 m around museum, until 10:15:00.
+    Died out at 10:15:00, when its lifetime ended.
+    2 visitors: 2 in time, 0 too late, 0 never told.
+
+    walker  entered   told      by   at home point  result
+    guard   10:00:00  10:00:00  ana  10:00:00       in time
+    ben     10:01:00  10:02:20  ana  10:02:40       in time
+    """
+  expect_on_the_street(people, notices, "--loss 0 --capacity 1", CommandResult {
+    stdout: "{sections}\n",
+  })
+}
+
+test "an update that's marked urgent is reported with its line" with scenarios {
+  people = "walk ana at 10:00 speed 1 route museum wait 20m"
+  notices = """
+    notice flood by ana at 10:00 home museum radius 100 lifetime 5m urgent says The cellar is flooded.
+    notice door by ana at 10:00 home museum radius 100 lifetime 5m says Use the garden door.
+    update door by ana at 10:01 urgent says Keep away.
+    """
+  mistake = "3: an update or a withdrawal is as urgent as its notice, and can't be marked"
+  expected = CommandResult { exit_code: 1, stderr: "notices: notices:{mistake}\n" }
+  expect_on_the_street(people, notices, "", expected)
 }

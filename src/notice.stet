@@ -19,6 +19,7 @@ pub data Notice {
   version: Version = 1,
   area: Area,
   expires: Second,
+  is_urgent: Bool = false,
   text: Text?,  // none for a withdrawal
 }
 

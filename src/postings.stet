@@ -17,7 +17,9 @@ pub data Posting {
 // The first second in which this is no longer the notice's current version.
 pub fn Posting.end(self) -> Second { @replaced else @notice.expires }
 
-const usage = "notice NAME by WALKER at TIME home PLACE radius METERS lifetime DURATION says TEXT"
+const usage =
+  "notice NAME by WALKER at TIME home PLACE radius METERS lifetime DURATION [urgent] says TEXT"
+
 const update_usage = "update NAME by WALKER at TIME says TEXT"
 const withdraw_usage = "withdraw NAME by WALKER at TIME"
 
@@ -49,8 +51,14 @@ fn read_original(
   walks: [Walk],
 ) -> Posting {
   ["notice", name, "by", walker, "at", at, ..] = words else fail invalid("expected `{usage}`")
-  ["home", home, "radius", radius, "lifetime", lifetime, "says", _, ..] =
+  ["home", home, "radius", radius, "lifetime", lifetime, ..] =
     words[6..] else fail invalid("expected `{usage}`")
+  (is_urgent, text) = match words[12..] {
+    ["says", _, ..] => (false, words[13..].join(" "))
+    ["urgent", "says", _, ..] => (true, words[14..].join(" "))
+    else => fail invalid("expected `{usage}`")
+  }
+
   if taken.has(name) { fail invalid("there's already a notice called {name}") }
 
   time = input.clock_time(at)
@@ -58,7 +66,8 @@ fn read_original(
     id,
     area: Area { home: map.point(home), radius: input.positive_length(radius) },
     expires: input.later(time, input.whole_seconds(lifetime)),
-    text: words[13..].join(" "),
+    is_urgent,
+    text,
   }
 
   if not notice.is_live(time) { fail invalid("a lifetime has to be at least a second") }
@@ -78,6 +87,9 @@ fn read_change(words: [Str]) -> Change? {
     }
     ["withdraw", name, "by", walker, "at", at] => {
       Change { name, walker, time: input.clock_time(at), text: none }
+    }
+    ["update" | "withdraw", _, "by", _, "at", _, "urgent", ..] => {
+      fail invalid("an update or a withdrawal is as urgent as its notice, and can't be marked")
     }
     ["update", ..] => fail invalid("expected `{update_usage}`")
     ["withdraw", ..] => fail invalid("expected `{withdraw_usage}`")

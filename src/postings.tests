@@ -89,3 +89,46 @@ test "a change comes after its notice's line, and nothing follows a withdrawal" 
   text = "{early}\nwithdraw moved by bo at 9:00:10\n{line}"
   expect postings_of(text) fails InvalidLine { number: 3, reason }
 }
+
+test "`urgent` before `says` marks a notice and all its versions, and changes nothing else" {
+  rest = "{early.replace("moved", "other")}\n{update}\n{withdrawal}"
+  ordinary = postings_of("{early}\n{rest}")
+  var marked = postings_of("{early.replace("says", "urgent says")}\n{rest}")
+  expect marked.map(posting => posting.notice.is_urgent) == [true, false, true, true]
+
+  for edit posting in marked { posting.notice.is_urgent = false }
+  expect marked == ordinary
+}
+
+test "as a name, or after `says`, `urgent` is a word like any other" {
+  map = streets.parse("place urgent 0 0")
+  people = walks.parse("walk urgent at 9:00 speed 1 route urgent wait 5m", map)
+  (mark, is_urgent) = each(("", false), ("urgent", true))
+  lines = """
+    notice urgent by urgent at 9:00 home urgent radius 5 lifetime 1h {mark} says urgent says so
+    update urgent by urgent at 9:01 says urgent
+    withdraw urgent by urgent at 9:02
+    """
+  versions = parse(lines, map, people).map(posting => posting.notice)
+  expect versions.map(version => version.text else "-") == ["urgent says so", "urgent", "-"]
+  expect versions.all(version => version.is_urgent == is_urgent)
+}
+
+test "`urgent` comes once, just before `says` and a text" {
+  ending = each("", "urgent", "urgent says", "urgent Go", "urgent urgent says Go", "Urgent says Go")
+  expect postings_of(moved.replace("says Use door #2.", ending)) fails InvalidLine {
+    number: 1,
+    reason: "expected `{usage}`",
+  }
+}
+
+test "a change can't be marked urgent, even if its notice is" {
+  original = early.replace("says", each("says", "urgent says"))
+  line = each(
+    update.replace("says", "urgent says"),
+    "{withdrawal} urgent",
+    "{withdrawal} urgent says Go",
+  )
+  reason = "an update or a withdrawal is as urgent as its notice, and can't be marked"
+  expect postings_of("{original}\n{line}") fails InvalidLine { number: 2, reason }
+}

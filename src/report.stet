@@ -21,9 +21,10 @@ pub fn text(scenario: Scenario, outcomes: [Outcome]) -> Text {
 
 fn section(scenario: Scenario, posting: Posting, outcome: Outcome) -> Text {
   poster = scenario.walks[posting.poster].name
+  posted = if posting.notice.is_urgent { "Posted as urgent" } else { "Posted" }
   var lines: List<Text> = [
     heading(posting),
-    "Posted by {poster} at {clock_text(posting.time)}, for {meters(posting.notice.area.radius)} m"
+    "{posted} by {poster} at {clock_text(posting.time)}, for {meters(posting.notice.area.radius)} m"
       + " around {posting.home_name}, until {clock_text(posting.notice.expires)}.",
   ]
   if outcome.gap_seconds > 0 {

@@ -68,6 +68,13 @@ test "a second's postings go by the file's order, and the sections by notice" {
   expect sections.all(part => part.contains("had a full phone") == part.starts_with(dropped))
 }
 
+test "each version of an urgent notice is posted as urgent, and the report has no other change" {
+  people = "walk ann at 0:00 speed 1 route museum wait 5m\nwalk bo at 0:00 speed 1 route cafe east"
+  notices = "{moved}\nupdate moved by bo at 0:01 says Go round.\nwithdraw moved by ann at 0:02"
+  expect report_of(people, notices.replace("5m says", "5m urgent says"))
+    == report_of(people, notices).replace("Posted by", "Posted as urgent by")
+}
+
 fn read_time(cell: Str) -> Second? {
   if cell == "-" { none } else { clock_time(cell) }
 }
