@@ -34,8 +34,7 @@ pub fn Memory.drop_expired(edit self, now: Second) {
   @notices.retain(held => held.is_live(now))
 }
 
-// Adds a notice. A full phone first drops another, which is the one that's worth least unless there
-// is one whose area it has left.
+// Adds a notice. A full phone first drops another.
 pub fn Memory.add(edit self, take notice: Notice, position: Point, worth: fn(Notice) -> Worth) {
   claim @notices.has(old notice)
   claim @notices.size == min(old @notices.size + 1, @capacity)
@@ -62,10 +61,12 @@ pub spec fn drops_left_areas_first(before: [Notice], after: [Notice], position: 
   }
 }
 
-// Among equals, the notice that expires soonest goes, since it has the least time to be of use.
+// A notice whose area the phone has left goes first, even if it's urgent. Next comes urgency, and
+// then worth. Among equals, the first to expire goes, since it has the least time to be of use.
 fn Memory.first_to_drop(self, position: Point, worth: fn(Notice) -> Worth) -> Size {
   require not @notices.is_empty()
 
-  @notices.find_min_by(held => (held.area.contains(position), worth(held), held.expires))
-    else panic("the list isn't empty")
+  @notices.find_min_by(
+    held => (held.area.contains(position), held.is_urgent, worth(held), held.expires)
+  ) else panic("the list isn't empty")
 }

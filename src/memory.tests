@@ -1,4 +1,4 @@
-import ./samples { at, ids, sample }
+import ./samples { at, ids, sample, urgent }
 
 // Adds the notices in turn, at the road's zero point. A notice's worth is its id.
 fn holding(capacity: Capacity, notices: [Notice]) -> Memory {
@@ -22,6 +22,12 @@ test "a full phone that's in every area drops the notice that's worth least" {
 test "of two notices that are worth the same, the one that expires sooner is dropped" {
   memory = holding(2, [sample(1, expires: 90), sample(1, expires: 80), sample(2)])
   expect memory.notices.map(held => held.expires) == [90, 1000]
+}
+
+test "an ordinary notice is dropped before an urgent one that's worth less and expires sooner" {
+  home = each(0, 500)  // The phone is in both areas, or has left both.
+  memory = holding(2, [urgent(sample(1, home, expires: 5)), sample(9, home), sample(2)])
+  expect ids(memory.notices) == [1, 2]
 }
 
 test "a notice whose area was left counts as room" {

@@ -244,8 +244,8 @@ pub fn Phone.receive(edit self, notice: Notice) -> Receipt {
   claim is_swap or gained_at_most(old @memory, @memory, notice, @motion.position)
   claim is_swap or (old self).gave_up_the_least(@memory)
 
-  // A copy never pushes out another notice that's as scarce, and whose area the phone will be in as
-  // long.
+  // A copy never pushes out another notice that's as urgent and as scarce, and whose area the phone
+  // will be in as long.
   claim every held in old @memory.notices {
     if held.id != notice.id and (old self).is_needed_as_much(held, notice) {
       @memory.notices.has(held)
@@ -307,16 +307,20 @@ spec fn gained_at_most(before: Memory, after: Memory, notice: Notice, position: 
     and after.notices.size >= before.notices.size
 }
 
-// A copy is kept if it's not a second one, and there's room or it's worth more than one that's
-// held.
+// A copy is kept if it's not a second one, and there's room or it outranks one that's held.
 spec fn Phone.should_keep(self, notice: Notice) -> Bool {
   not @memory.has(notice.id)
     and (@memory.has_room(@motion.position)
-      or any held in @memory.notices { @worth_to_self(held) < @worth_to_self(notice) })
+      or any held in @memory.notices { @outranks(notice, held) })
 }
 
-// Whatever is missing from `after` was worth least of all that the phone held, and expired soonest
-// among equals.
+spec fn Phone.outranks(self, notice: Notice, other: Notice) -> Bool {
+  (notice.is_urgent and not other.is_urgent)
+    or (notice.is_urgent == other.is_urgent and @worth_to_self(notice) > @worth_to_self(other))
+}
+
+// Whatever is missing from `after` came last of all that the phone held: by whether the phone is in
+// its area, then by urgency, then by worth, and then by expiry.
 spec fn Phone.gave_up_the_least(self, after: Memory) -> Bool {
   every gone in @memory.notices {
     after.notices.has(gone) or every other in @memory.notices { @may_go_before(gone, other) }
@@ -326,6 +330,8 @@ spec fn Phone.gave_up_the_least(self, after: Memory) -> Bool {
 spec fn Phone.may_go_before(self, gone: Notice, other: Notice) -> Bool {
   if gone.area.contains(@motion.position) != other.area.contains(@motion.position) {
     other.area.contains(@motion.position)
+  } else if gone.is_urgent != other.is_urgent {
+    other.is_urgent
   } else if @worth_to_self(gone) != @worth_to_self(other) {
     @worth_to_self(gone) < @worth_to_self(other)
   } else {
@@ -334,7 +340,8 @@ spec fn Phone.may_go_before(self, gone: Notice, other: Notice) -> Bool {
 }
 
 spec fn Phone.is_needed_as_much(self, held: Notice, offered: Notice) -> Bool {
-  @neighbors.holders(held) <= @neighbors.holders(offered)
+  (held.is_urgent or not offered.is_urgent)
+    and @neighbors.holders(held) <= @neighbors.holders(offered)
     and held.area.likely_stay(@motion) >= offered.area.likely_stay(@motion)
     and held.expires >= offered.expires
 }
@@ -355,7 +362,9 @@ fn Phone.deserves_a_place(self, notice: Notice) -> Bool {
 
   if @memory.has_room(@motion.position) { return true }
   offered = @worth_here(notice)
-  @memory.notices.any(held => @worth_here(held) < offered)
+  @memory.notices.any(held => {
+    if held.is_urgent == notice.is_urgent { @worth_here(held) < offered } else { notice.is_urgent }
+  })
 }
 
 fn Phone.worth_here(self, notice: Notice) -> Worth {

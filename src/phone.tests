@@ -1,4 +1,4 @@
-import ./samples { at, beacon_of, ids, sample, version_of }
+import ./samples { at, beacon_of, ids, sample, urgent, version_of }
 
 fn phone_with(notices: [Notice], capacity: Capacity = 9, id: Int = 0) -> Phone {
   var phone = Phone.new(PhoneId(id), capacity, 0, at(0))
@@ -219,4 +219,58 @@ test "a second copy that claims an earlier expiry doesn't let an older version b
   _ = phone.receive(version_of(sample(1, expires: 1), 2))
   phone.tick(at(0))
   expect phone.receive(sample(1)) == :refused
+}
+
+test "a full phone keeps a common, brief urgent notice over a scarce one, whichever came first" {
+  (warning, offer) = (urgent(sample(1, expires: 5)), sample(2))
+  (first, second) = each((warning, offer), (offer, warning))
+  var phone = phone_with([first], capacity: 1)
+  phone.hear(beacon_of(5, held: [1]))
+  expect phone.receive(second) == :news
+  expect phone.memory.notices == [warning]
+}
+
+test "an ordinary copy has to be worth more than an ordinary notice, and not an urgent one" {
+  (expires, kept) = each((100, 2), (101, 3))
+  var phone = phone_with([urgent(sample(1, expires: 5)), sample(2, expires: 100)], capacity: 2)
+  expect phone.receive(sample(3, expires: expires)) == :news
+  expect ids(phone.memory.notices) == [1, kept]
+}
+
+test "an urgent copy only pushes out an urgent notice by being worth more" {
+  (expires, kept) = each((99, 1), (100, 1), (101, 2))
+  var phone = phone_with([urgent(sample(1, expires: 100))], capacity: 1)
+  expect phone.receive(urgent(sample(2, expires: expires))) == :news
+  expect ids(phone.memory.notices) == [kept]
+}
+
+test "an urgent notice whose area was left goes before an ordinary one whose area the phone is in" {
+  var phone = phone_with([sample(1), urgent(sample(2, radius: 5))], capacity: 2)
+  phone.tick(at(6))
+  next = each(sample(3), urgent(sample(3)))
+  if each(false, true) { phone.post(next) } else { _ = phone.receive(next) }
+  expect ids(phone.memory.notices) == [1, 3]
+}
+
+test "an urgent notice whose area was left is room for an ordinary copy, as the beacon says" {
+  var phone = phone_with([sample(1), urgent(sample(2, radius: 5))], capacity: 1)
+  phone.tick(at(6))
+  expect phone.beacon().wants(sample(1)) and phone.receive(sample(1)) == :already_known
+  expect phone.memory.notices == [sample(1)]
+}
+
+test "a full phone doesn't ask for an urgent notice that it gave up, but keeps one that comes" {
+  warning = urgent(sample(1))
+  var phone = phone_with([warning, sample(2)], capacity: 1)
+  expect phone.memory.notices == [sample(2)] and not phone.beacon().wants(warning)
+  expect phone.receive(warning) == :already_known
+  expect phone.memory.notices == [warning]
+}
+
+test "a scarcer ordinary notice is handed on before an urgent one" {
+  var phone = phone_with([urgent(sample(1)), sample(2)])
+  phone.hear(beacon_of(5, held: [1]))
+  phone.tick(at(0))
+  phone.hear(beacon_of(6))
+  expect phone.next_handover() == Handover { to: PhoneId(6), notice: sample(2) }
 }

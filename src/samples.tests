@@ -14,6 +14,8 @@ pub fn version_of(notice: Notice, version: Version) -> Notice {
   Notice { ..notice, version, text: "version {version}" }
 }
 
+pub fn urgent(notice: Notice) -> Notice { Notice { ..notice, is_urgent: true } }
+
 pub fn ids(notices: [Notice]) -> List<Int> { notices.map(held => Int(held.id)) }
 
 // The beacon of a phone that's at `meters`, and moves by `speed` meters a second.
