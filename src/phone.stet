@@ -254,6 +254,21 @@ pub fn Phone.receive(edit self, notice: Notice) -> Receipt {
     need_adds_worth(old self, held, notice)
   }
 
+  // A phone that holds an ordinary notice never turns down an urgent copy for lack of room.
+  claim if is_allowed
+      and notice.is_urgent
+      and any held in old @memory.notices { not held.is_urgent } {
+    any held in @memory.notices { held.id == notice.id and held.version == notice.version }
+  }
+
+  // In an urgent notice's area, a copy only pushes it out of a phone that's left with nothing but
+  // urgent ones.
+  claim every held in old @memory.notices {
+    if held.is_urgent and held.area.contains(@motion.position) and not @memory.has(held.id) {
+      every kept in @memory.notices { kept.is_urgent }
+    }
+  }
+
   claim (result is :news) == (is_allowed and notice.version > told)
   claim if is_allowed { @showed_just(old @shown, notice) }
   claim identical(self, Phone { ..old self, memory: @memory, shown: @shown })

@@ -107,6 +107,7 @@ fn Posting.followed_by(self, change: Change, walks: [Walk]) -> Posting {
       and result.notice.version == @notice.version + 1
       and result.notice.area == @notice.area
       and result.notice.expires == @notice.expires
+      and result.notice.is_urgent == @notice.is_urgent
   }
 
   if @notice.text is none { fail invalid("{@name} has already been withdrawn") }
