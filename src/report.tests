@@ -108,7 +108,7 @@ test "the outcomes of a random town can be read back from its report" (seed: Int
   scenario = random_town(seed)
   results = outcomes.simulate(scenario, 2, Conditions { range: 2000, loss: 20, max_delay: 1, seed })
   report = text(scenario, results)
-  sections = report.split_text("\nPosted by ").list()[1..]
+  sections = report.split_text("\nPosted ").list()[1..]
   expect sections.size == results.size
 
   for index, outcome in results {
@@ -122,8 +122,9 @@ test "the outcomes of a random town can be read back from its report" (seed: Int
       some(says) => if version > 1 { ", version {version}: {says}" } else { ": {says}" }
     }
 
-    expect report.contains("{posting.name}{title}\nPosted by {lines[0]}\n")
-    expect lines[0].starts_with("w{posting.poster} at {clock_text(posting.time)},")
+    expect report.contains("{posting.name}{title}\nPosted {lines[0]}\n")
+    how = if posting.notice.is_urgent { "as urgent by" } else { "by" }
+    expect lines[0].starts_with("{how} w{posting.poster} at {clock_text(posting.time)},")
 
     gaps = lines.filter(line => line.starts_with("Missing"))
     expect gaps.size == min(outcome.gap_seconds, 1)
@@ -165,6 +166,17 @@ test "the outcomes of a random town can be read back from its report" (seed: Int
         and totals.ends_with(": {counts.join(", ")}.")
     }
   }
+}
+
+test "a town where every notice is urgent fares just like one where none is" (seed: Int) {
+  (capacity, conditions) = (each(1, 3), Conditions { range: 3000, loss: 20, max_delay: 2, seed })
+  var scenario = random_town(seed), reports = List<Text>()
+  for is_urgent in [false, true] {
+    for edit posting in scenario.postings { posting.notice.is_urgent = is_urgent }
+    reports.push(text(scenario, outcomes.simulate(scenario, capacity, conditions)))
+  }
+
+  expect reports[1] == reports[0].replace("Posted by", "Posted as urgent by")
 }
 
 test "every count in a totals line has commas" {

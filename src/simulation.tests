@@ -90,6 +90,7 @@ test "every phone keeps the rules, whatever the radio does" (
         expect held == scenario.postings[index_of(scenario, held.id, held.version)].notice
         expect held.area == original.area
           and held.expires == original.expires
+          and held.is_urgent == original.is_urgent
           and now < held.expires
         expect has.count(other => other.id == held.id) == 1
         expect had.has(held) or scenario.is_inside(id, held.id, now)
@@ -135,6 +136,32 @@ test "no phone goes back, or loses a notice by a swap, however late messages arr
       }
 
       before[id] = has
+    }
+  })
+}
+
+test "in its area, no ordinary copy crowds out an urgent notice, however late messages arrive" (
+  seed: Int,
+  spare: Small,
+) {
+  scenario = random_town(seed)
+  conditions = Conditions { range: 3000, loss: 10, max_delay: each(0, 3, 40), seed }
+  var before = Map<PhoneId, List<NoticeId>>()
+  run(scenario, spare + 1, conditions, world => {
+    for id, phone in world.phones {
+      // What the owner posts may push out anything, but that comes before the second's copies.
+      has_posted = world.posted.any(index => scenario.postings[index].poster == Int(id))
+      var due = world.told.filter(telling => telling.to == id).map(telling => telling.notice)
+      if not has_posted { due += before.get_or_insert(id, []) }
+
+      for notice in due.map(each => scenario.postings[Int(each)].notice) {
+        if not notice.is_urgent or world.now >= notice.expires { continue }
+        if scenario.is_inside(id, notice.id, world.now) and not phone.memory.has(notice.id) {
+          expect phone.memory.notices.count(held => held.is_urgent) == spare + 1
+        }
+      }
+
+      before[id] = phone.memory.notices.map(held => held.id)
     }
   })
 }

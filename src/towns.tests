@@ -33,7 +33,7 @@ pub fn on_the_road(walks_text: Str, notices_text: Str) -> Scenario {
 }
 
 // Nine corners, 40 m apart, with walkers who wander among them and post overlapping notices. About
-// half of those are then updated or withdrawn.
+// a third of those are urgent, and about half are then updated or withdrawn.
 pub fn random_town(seed: Int) -> Scenario {
   var rng = random.new(seed), map = "", people = "", notices = ""
   for n in 0..9 { map.add("place p{n} {n % 3 * 40 - 40} {n / 3 * 40 - 40}\n") }
@@ -47,7 +47,7 @@ pub fn random_town(seed: Int) -> Scenario {
 
     for k in 0..rng.below(3) {
       notices.add("notice n{n}_{k} by w{n} at {start} home {origin} radius {rng.between(1, 90)}")
-      notices.add(" lifetime {rng.between(1, 150)}s says News {n} {k}\n")
+      notices.add(" lifetime {rng.between(1, 150)}s {says(edit rng)} News {n} {k}\n")
     }
   }
 
@@ -59,7 +59,7 @@ pub fn random_town(seed: Int) -> Scenario {
     position = walk.position(time) else panic("that's during the walk")
     radius = position.distance(streets_of_town.point(home)) / 100 + rng.between(1, 30)
     notices.add("notice {walk.name}_later by {walk.name} at {clock_text(time)} home {home}")
-    notices.add(" radius {radius} lifetime {rng.between(1, 150)}s says More news\n")
+    notices.add(" radius {radius} lifetime {rng.between(1, 150)}s {says(edit rng)} More news\n")
   }
 
   originals = scenario_of(map, people, notices)
@@ -70,6 +70,10 @@ pub fn random_town(seed: Int) -> Scenario {
   }
 
   scenario_of(map, people, notices)
+}
+
+fn says(edit rng: random.Rng) -> Text {
+  if rng.below(3) == 0 { "urgent says" } else { "says" }
 }
 
 // Each is by anyone who's in the area. Some come so close together that their copies cross.
