@@ -97,6 +97,24 @@ the expiry. So the first now says `Replaced at 10:16:00.`, and this is the secon
 A walker is misled if, when they reached the home point, they had been told an older version and not
 this one. Posting a version counts as being told it.
 
+## Urgent notices
+A notice with the word `urgent` just before `says` is urgent, and any other is ordinary. Updates and
+withdrawals are as urgent as their notice, and it's a mistake to mark one.
+
+    notice flood by guard at 10:00 home museum radius 100 lifetime 5m urgent says The cellar is flooded.
+
+A full phone would rather lose an ordinary notice than an urgent one, however scarce the ordinary
+one is. There are two exceptions: **a notice whose area it has left still goes first, even an urgent
+one,** and what its owner posts is always kept. Urgency doesn't change what phones ask for or send.
+
+In example/urgent.notices, the notice about the entrance competes with a shop's offer. With
+`--capacity 1` it would reach only 3 people in time if it were ordinary, but its section begins:
+
+    entrance: The entrance has moved to the garden.
+    Posted as urgent by guard at 10:00:00, for 160 m around museum, until 10:45:00.
+    Died out early at 10:22:49, when farah carried the last copy out of the area.
+    10 visitors: 7 in time, 0 too late, 3 never told.
+
 ## What each phone does
 A phone (src/phone.stet) knows the time, its own position and what it hears. Each second, it:
 
@@ -107,8 +125,8 @@ A phone (src/phone.stet) knows the time, its own position and what it hears. Eac
    they have kept their speed and heading since their beacon was sent. It counts from now, for at
    most ten minutes, or until the notice expires.
 4. Accepts a copy that arrives if it's in the area and the notice is live. If it's full, it drops a
-   notice whose area it has left, or else whichever is worth least, which may be the new one. Its
-   owner is told either way.
+   notice whose area it has left, or else the ordinary one that's worth least, or if all are urgent,
+   whichever is worth least. That may be the new one. Its owner is told either way.
 
 Versions, including withdrawals, travel and take room as notices do. A newer one takes the place of
 the older one that a phone holds, and nothing else is dropped. Once its owner has been told a
@@ -119,19 +137,22 @@ version, a phone refuses older ones. Until then it goes on handing on what it ha
 - It sends or accepts a copy only while it's inside the area and the lifetime hasn't ended. It sends
   only to a phone whose beacon put it inside too.
 - It never holds an expired notice. What it sends is exactly a notice that it holds, and what it
-  keeps is exactly what it was given, so handing a notice on never extends its lifetime.
+  keeps is exactly what it was given, so handing a notice on never extends its lifetime or changes
+  its urgency.
 - It never goes back. It remembers the latest version that its owner was told until that expires,
   holds and sends no other, and refuses older ones without showing them.
 - A newer version that's posted or accepted takes the place of the one that it holds, and its other
   notices stay as they were.
 - It never holds more than its capacity, or two copies or versions of a notice. Apart from such a
   swap, it drops a live notice only when it's full. If it has left the area of any notice that it
-  holds, it drops none whose area it's still in. Otherwise it drops the one that's worth least, and
-  among equals the first to expire.
+  holds, it drops none whose area it's still in. Subject to that, it drops an ordinary notice that
+  it holds before an urgent one, then the one that's worth least, and then the first to expire.
 - If it holds no version of a copy that it accepts, it keeps it if it has room, or if the copy is
-  worth more than one that it holds, and not otherwise. A copy never pushes out another notice
-  that's at least as scarce, lasts at least as long, and whose area the phone is likely to be in for
-  at least as long.
+  more urgent than one that it holds, or as urgent and worth more, and not otherwise. A copy never
+  pushes out another notice that's at least as urgent and as scarce, lasts at least as long, and
+  whose area the phone is likely to be in for at least as long.
+- If it holds an ordinary notice, it never turns down an urgent copy for lack of room. While it's in
+  an urgent notice's area, a copy can only push that out if all that the phone then holds is urgent.
 - A copy that it accepts is news exactly when its owner hasn't yet been told that version.
 - Its beacon gives its true time, motion, notices and versions. It always asks for news, and never
   for an older version. It asks for a version that it gave up exactly when it has room. A notice
@@ -146,10 +167,11 @@ version, a phone refuses older ones. Until then it goes on handing on what it ha
 These proofs stop at the phone. They don't show that it's given its true position, that what it
 sends arrives, or that people walk on as predicted.
 
-**Proved of each update or withdrawal** that's accepted: it has the area and the expiry of the
-version that it follows, and the next number. That version isn't a withdrawal, and the time is after
-its posting and before the expiry. Finding that version in the file, checking the poster, and that
-every sound change is accepted are only tested. Phones trust the area and the expiry in a copy.
+**Proved of each update or withdrawal** that's accepted: it has the area, the expiry and the urgency
+of the version that it follows, and the next number. That version isn't a withdrawal, and the time
+is after its posting and before the expiry. Finding that version in the file, checking the poster,
+and that every sound change is accepted are only tested. Phones trust the area, the expiry and the
+urgency in a copy.
 
 **Proved of the outcomes,** each time that a version's area is looked at:
 - The version is counted as missing exactly when no phone in the area has that very one.
@@ -169,14 +191,16 @@ distance already covered. Measuring streets, finding the way, carrying the dista
 starting afresh after a wait, and where the walker is in each second are only tested.
 
 **Also only tested:** the radio, the loop that drives the phones, reading the files, the report's
-text, and that ties between receivers are spread out. On random towns, with updates and withdrawals,
-tests check:
+text, and that ties between receivers are spread out. On random towns, with updates, withdrawals and
+urgent notices, tests check:
 - With lost and late messages, the spec's three rules against where the walkers really were, and
   each outcome against a record of the whole run. That includes that whoever is named under "by" had
   the notice and was in radio range, and who lost the last copy and how.
 - What every phone holds, and who is told by whom, second by second, against a plain loop over the
   same phones. That's done with no radio, and again over the real one with losses and delays.
-- With delays of up to 40 seconds, that no phone goes back, or loses a notice by a swap.
+- With delays of up to 40 seconds, that no phone goes back, or loses a notice by a swap, and that no
+  ordinary copy crowds an urgent notice out of a phone in its area.
+- That making every notice urgent gives the same outcomes as making none.
 - With delays and no loss, that beacons arrive in time.
 - That the printed report reads back as the outcomes.
 

@@ -25,6 +25,10 @@ diff "$example/morning.report" out
 expect_exit 0 "$PROGRAM" "$example/town.map" "$example/morning.walks" "$example/updated.notices"
 diff "$example/updated.report" out
 
+expect_exit 0 "$PROGRAM" "$example/town.map" "$example/morning.walks" "$example/urgent.notices" \
+  --capacity 1
+diff "$example/urgent.report" out
+
 expect_exit 1 "$PROGRAM" "$example/town.map" "$example/town.map" "$example/morning.notices"
 expect_text err 'town.map:7: expected `walk NAME'
 
