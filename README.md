@@ -133,62 +133,77 @@ the older one that a phone holds, and nothing else is dropped. Once its owner ha
 version, a phone refuses older ones. Until then it goes on handing on what it has.
 
 ## What's proved and what's tested
-**Proved of every phone,** by its own position and clock, whatever it hears:
+**Proved of every phone,** by its own position and clock, whatever it hears.
+
+Area and lifetime:
 - It sends or accepts a copy only while it's inside the area and the lifetime hasn't ended. It sends
   only to a phone whose beacon put it inside too.
-- It never holds an expired notice. What it sends is exactly a notice that it holds, and what it
-  keeps is exactly what it was given, so handing a notice on never extends its lifetime or changes
-  its urgency.
-- It never goes back. It remembers the latest version that its owner was told until that expires,
-  holds and sends no other, and refuses older ones without showing them.
+- It never holds an expired notice.
+- It sends exactly what it holds, and keeps exactly what it was given. So it never extends a
+  notice's lifetime, or changes its urgency.
+
+Versions:
+- It never goes back. Once its owner has been told a version, it holds and sends no older one, and
+  refuses older copies without showing them.
 - A newer version that's posted or accepted takes the place of the one that it holds, and its other
   notices stay as they were.
-- It never holds more than its capacity, or two copies or versions of a notice. Apart from such a
-  swap, it drops a live notice only when it's full. If it has left the area of any notice that it
-  holds, it drops none whose area it's still in. Subject to that, it drops an ordinary notice that
-  it holds before an urgent one, then the one that's worth least, and then the first to expire.
-- If it holds no version of a copy that it accepts, it keeps it if it has room, or if the copy is
-  more urgent than one that it holds, or as urgent and worth more, and not otherwise. A copy never
-  pushes out another notice that's at least as urgent and as scarce, lasts at least as long, and
-  whose area the phone is likely to be in for at least as long.
-- If it holds an ordinary notice, it never turns down an urgent copy for lack of room. While it's in
-  an urgent notice's area, a copy can only push that out if all that the phone then holds is urgent.
-- A copy that it accepts is news exactly when its owner hasn't yet been told that version.
-- Its beacon gives its true time, motion, notices and versions. It always asks for news, and never
-  for an older version. It asks for a version that it gave up exactly when it has room. A notice
-  whose area it has left counts as room.
+- It tells its owner of each version that it accepts just once, even if it doesn't keep the copy.
+
+Room. A phone has room if it has a free place, or holds a notice whose area it has left.
+- It never holds more than its capacity, or two copies or versions of a notice.
+- Apart from swapping versions, it drops a live notice only when it's full. Notices whose areas it
+  has left go first. After that, ordinary ones go before urgent ones, then the one that's worth
+  least, and then the first to expire.
+- When it accepts a copy of a notice that it doesn't hold, it keeps it if it has room. Otherwise it
+  keeps it just when it's more urgent than one that it holds, or as urgent and worth more.
+- A copy never pushes out another notice that at least matches it in all of these: urgency,
+  scarcity, time left, and the phone's likely stay in the area.
+- If it holds an ordinary notice, it never turns down an urgent copy for lack of room. **That only
+  covers copies that arrive:** a phone with no room doesn't ask for one that it gave up, even if
+  it's urgent.
+- While it's in an urgent notice's area, a copy only pushes that notice out if all that the phone
+  then holds is urgent. Its owner's own post can push it out, even an ordinary one.
+
+Asking and sending:
+- Its beacon gives its true time, motion, notices and versions.
+- It always asks for a version that's news, and never for an older one. It asks for a version that
+  it gave up exactly when it has room.
 - If there's a copy that it may send to a neighbor who wants it, it sends one, and no other is worth
-  more. The neighbors are those that it heard in this second, by a beacon newer than the last that
-  it remembers from them.
-- A copy's worth and the likely stay are just as described above, and it's worth nothing to someone
-  whose heading has taken them off the map. The nearby holders are the phones heard in the last 30
-  seconds whose latest beacon had them holding that version or a later one in its area.
+  more. A neighbor is a phone whose beacon arrived in this second, unless that beacon is no newer
+  than one that it remembers from them.
+- A copy's worth and the likely stay are as in step 3 above. A copy is worth nothing to someone
+  whose heading has taken them off the map.
+- The nearby holders are the phones heard in the last 30 seconds whose latest beacon had them in the
+  area, holding that version or a later one.
 
-These proofs stop at the phone. They don't show that it's given its true position, that what it
-sends arrives, or that people walk on as predicted.
+These proofs stop at the phone, which trusts all that a copy or a beacon says. They don't show that
+it's given its true position, that what it sends arrives unchanged, or that people walk on as
+predicted.
 
-**Proved of each update or withdrawal** that's accepted: it has the area, the expiry and the urgency
-of the version that it follows, and the next number. That version isn't a withdrawal, and the time
-is after its posting and before the expiry. Finding that version in the file, checking the poster,
-and that every sound change is accepted are only tested. Phones trust the area, the expiry and the
-urgency in a copy.
+**Proved of each update or withdrawal** that's accepted from the file:
+- It has the area, the expiry and the urgency of the version that it follows, and the next number.
+- It comes after that version and before the expiry, and never follows a withdrawal.
 
-**Proved of the outcomes,** each time that a version's area is looked at:
+Finding that version in the file, checking the poster, and accepting every correct update or
+withdrawal are only tested.
+
+**Proved of the results behind the report,** in each second that a version's area is checked:
 - The version is counted as missing exactly when no phone in the area has that very one.
 - An older version is noted as held exactly when a phone in the area has one.
-- Everyone there but its poster is listed as a visitor, from the first look that finds them. Nobody
-  else is added, and nobody is taken off or marked as told.
-- A loss is put down to the holder at the look before. Its cause is that their phone is off, or else
-  that it's outside the area, or else that it dropped the notice.
+- Everyone there but the version's poster is listed as a visitor, from the first second that they're
+  found there. The check adds nobody else, takes nobody off, and marks nobody as told.
+- When the last copy is lost, the walker who's named had it at the check before. The cause given is
+  that their walk is over, or else that they're outside the area, or else that they dropped it.
 
-It's also proved that a verdict follows from the times when the walker was told this version, was
-first told an older one and reached the home point. Finding those times, who told them and the gaps
-is only tested, and so is looking at each version in just the seconds of its section.
+It's also proved that a visitor's result (in time, too late, never told or misled) follows from
+three times: when they were told this version, when they were first told an older one, and when they
+reached the home point. Finding those times, who told them and how long a notice was missing is only
+tested. So is checking each version in just the seconds of its section.
 
-**Proved of each leg of a route** that's accepted, from one named place to the next: its places are
-reached in order, never sooner than the speed allows and less than a second later, counting the
-distance already covered. Measuring streets, finding the way, carrying the distance between legs,
-starting afresh after a wait, and where the walker is in each second are only tested.
+**Proved of each leg of a route** that's accepted, from one named place to the next: the walker
+reaches its places in order, never sooner than their speed allows and less than a second later,
+counting the distance already covered. Measuring streets, finding the way, carrying the distance
+between legs, starting afresh after a wait, and where the walker is in each second are only tested.
 
 **Also only tested:** the radio, the loop that drives the phones, reading the files, the report's
 text, and that ties between receivers are spread out. On random towns, with updates, withdrawals and
