@@ -1,9 +1,11 @@
 import random
 import ./input { clock_text }
+import ./plain
 import ./postings { Posting }
 import ./radio { Percent }
 import ./towns {
-  are_within, index_of, next_time, on_the_road, random_town, scenario_of, straight_street,
+  are_within, index_of, next_time, on_the_road, random_town, restless_town, scenario_of,
+  straight_street,
 }
 
 const moved = "notice moved by ann at 0:00:10 home museum radius 100 lifetime 5m says Moved"
@@ -269,6 +271,54 @@ test "the outcomes match a record of the whole run" (
     end = (present.keys().max() else posting.time - 1) + 1
     expect end == if outcome.presence is :lost(last) { last.time } else { until }
     expect outcome.gap_seconds == end - posting.time - present.size
+  }
+}
+
+// Who had each posting inside its area at any point in each second. The phones are looked at after
+// every step, so it doesn't matter how a copy came or went.
+fn holders_of(
+  scenario: Scenario,
+  capacity: Capacity,
+  conditions: Conditions,
+) -> Map<(Int, Int), Set<Int>> {
+  var holders = Map<(Int, Int), Set<Int>>()
+  _ = plain.run_on_radio(scenario, capacity, conditions, phone => {
+    for held in phone.memory.notices {
+      if not are_within(phone.motion.position, held.area.home, held.area.radius) { continue }
+      posting = index_of(scenario, held.id, held.version)
+      holders.get_or_insert((posting, phone.now), Set()).add(Int(phone.id))
+    }
+  })
+
+  holders
+}
+
+test "a notice lives until the last second when a phone has it in its area, however briefly" (
+  seed: Int,
+  max_delay: Small,
+) {
+  (scenario, capacity) = (restless_town(seed), each(1, 2))
+  conditions = Conditions { range, loss: 10, max_delay, seed }
+  record = record_of(scenario, capacity, conditions)
+  holders = holders_of(scenario, capacity, conditions)
+  for id, outcome in simulate(scenario, capacity, conditions) {
+    posting = scenario.postings[id]
+    until = next_time(scenario, posting) else posting.notice.expires
+    section = List.filled_by(until - posting.time, age => posting.time + age)
+    seen = section.filter(now => holders.has((id, now)))
+    lasted =
+      seen.filter(now => holders[(id, now)].any(walker => record.held.has((id, walker, now))))
+
+    // It dies in the last second that it's seen, or in the next if it lasted to the end of that.
+    last_seen = seen.last() else panic("its poster had it")
+    end = if lasted.has(last_seen) { last_seen + 1 } else { last_seen }
+    expect end == if outcome.presence is :lost(last) { last.time } else { until }
+    expect outcome.gap_seconds == end - posting.time - lasted.size
+
+    if end > posting.time and not lasted.has(end - 1) {
+      by_start = holders[(id, end)].keys().sorted_by(n => (scenario.walks[n].start(), n))
+      expect outcome.presence == lost(end, by_start[0], :dropped)
+    }
   }
 }
 

@@ -1,4 +1,5 @@
 import ./notice { Notice }
+import ./plain { Snapshot, snapshot_of }
 import ./radio { Percent }
 import ./towns { are_within, index_of, on_the_road, random_town }
 
@@ -184,46 +185,6 @@ test "with no loss, a beacon is heard by the longest delay, whoever else has swi
   })
 }
 
-// How a second ended: what each phone held, and who was told in it.
-data Snapshot { held: Map<PhoneId, List<Notice>>, told: List<Telling> }
-
-fn snapshot_of(phones: Map<PhoneId, Phone>, told: List<Telling>) -> Snapshot {
-  Snapshot { held: Map.of_pairs(phones.map((id, phone) => (id, phone.memory.notices))), told }
-}
-
-// The real phones, with no queues: every walk and posting is tried in every second, and then `talk`
-// passes that second's messages. It leaves out the seconds when nobody is walking.
-fn plain_run(
-  scenario: Scenario,
-  capacity: Capacity,
-  talk: fn(edit Map<PhoneId, Phone>, Second) -> List<Telling>,
-) -> Map<Int, Snapshot> {
-  var phones = Map<PhoneId, Phone>(), snapshots = Map<Int, Snapshot>()
-  for now in 0..(scenario.postings.map(posting => posting.notice.expires).max() else 0) {
-    for index, walk in scenario.walks {
-      id = PhoneId(index)
-      if walk.position(now) is some(position) {
-        if edit phones.get(id) is some(phone) {
-          phone.tick(position)
-        } else {
-          phones[id] = Phone.new(id, capacity, now, position)
-        }
-      } else {
-        phones.retain((other, _) => other != id)
-      }
-    }
-
-    for posting in scenario.postings {
-      if posting.time == now { phones[PhoneId(posting.poster)].post(posting.notice) }
-    }
-
-    told = talk(edit phones, now)
-    if not phones.is_empty() { snapshots[now] = snapshot_of(phones, told) }
-  }
-
-  snapshots
-}
-
 // Everyone hears the beacons in range, then chooses a copy to send, and then they all arrive.
 fn meet(edit phones: Map<PhoneId, Phone>, range: Int) -> List<Telling> {
   for beacon in phones.map((_, phone) => Frozen.of(phone.beacon())) {
@@ -271,27 +232,12 @@ test "on a perfect radio, every copy that a phone chooses arrives, and no other"
   spare: Small,
 ) {
   (scenario, range) = (random_town(seed), each(1000, 4000))
-  expected = plain_run(scenario, spare + 1, (edit phones, _) => meet(edit phones, range))
+  expected = plain.run(scenario, spare + 1, (edit phones, now) => {
+    plain.post_due(edit phones, scenario, now, _ => {})
+    meet(edit phones, range)
+  })
+
   expect_run(scenario, spare + 1, Conditions { range, seed }, expected)
-}
-
-// Gives each phone all that the radio has for it.
-fn pass_on(edit phones: Map<PhoneId, Phone>, arrivals: [radio.Delivery]) -> List<Telling> {
-  var told = List<Telling>()
-  for arrival in arrivals {
-    if not phones.has(arrival.to) { continue }
-    if arrival.message is :beacon(beacon) { phones[arrival.to].hear(beacon) }
-    if arrival.message is :notice(notice) and phones[arrival.to].receive(notice) is :news {
-      told.push(Telling {
-        notice: notice.id,
-        version: notice.version,
-        from: arrival.from,
-        to: arrival.to,
-      })
-    }
-  }
-
-  told
 }
 
 // The same seed loses and delays the same messages, since they're sent in the same order.
@@ -302,17 +248,6 @@ test "on a poor radio, every message that gets through is passed on, however lat
 ) {
   scenario = random_town(seed)
   conditions = Conditions { range: 3000, loss: 20, max_delay, seed }
-  var air = Radio.new(conditions)
-  expected = plain_run(scenario, spare + 1, (edit phones, now) => {
-    air.tick(now, phones.map((id, phone) => (id, phone.motion.position)))
-    for _, phone in phones { air.broadcast(phone.beacon()) }
-    late = pass_on(edit phones, air.take_arrivals())
-    for id, phone in phones {
-      if phone.next_handover() is some(chosen) { air.send(id, chosen.to, chosen.notice) }
-    }
-
-    late + pass_on(edit phones, air.take_arrivals())
-  })
-
+  expected = plain.run_on_radio(scenario, spare + 1, conditions, _ => {})
   expect_run(scenario, spare + 1, conditions, expected)
 }

@@ -62,14 +62,40 @@ pub fn random_town(seed: Int) -> Scenario {
     notices.add(" radius {radius} lifetime {rng.between(1, 150)}s {says(edit rng)} More news\n")
   }
 
+  with_changes(edit rng, map, people, notices)
+}
+
+// A few walkers who step in and out of tiny areas in most seconds, and post as they go. So a notice
+// often goes missing, and much happens in the second when it comes back.
+pub fn restless_town(seed: Int) -> Scenario {
+  var rng = random.new(seed), people = "", notices = ""
+  for n in 0..rng.between(2, 6) {
+    start = rng.below(5)
+    people.add("walk w{n} at {clock_text(start)} speed 10 route")
+    for time in start..40 {
+      place = "p{rng.below(2)}"
+      people.add(if people.ends_with(place) { " wait 1s {place}" } else { " {place}" })
+      if rng.below(8) > 0 { continue }
+      notices.add("notice n{n}_{time} by w{n} at {clock_text(time)} home {place} radius 1")
+      notices.add(" lifetime {rng.between(1, 40)}s {says(edit rng)} News\n")
+    }
+
+    people.add("\n")
+  }
+
+  with_changes(edit rng, straight_street(1, step: 1000), people, notices)
+}
+
+fn with_changes(edit rng: random.Rng, map: Str, people: Str, notices: Str) -> Scenario {
   originals = scenario_of(map, people, notices)
+  var changes = ""
   for posting in originals.postings {
     if rng.below(2) == 0 {
-      notices.add(random_changes(edit rng, posting, originals.walks))
+      changes.add(random_changes(edit rng, posting, originals.walks))
     }
   }
 
-  scenario_of(map, people, notices)
+  scenario_of(map, people, "{notices}{changes}")
 }
 
 fn says(edit rng: random.Rng) -> Text {
