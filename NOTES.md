@@ -15,8 +15,8 @@
 5. A phone that can hand something on does, and picks by how scarce the notice is nearby and how
    long the receiver is likely to stay.
 6. The report is true: nobody is listed as told who wasn't, nobody who was in the area at a
-   whole second is left out, and a notice isn't said to have died while a phone in its area still
-   had it.
+   whole second is left out, and a notice is never said to have died before a second in which a
+   phone held it inside its area.
 7. Adding places along a straight street, or naming on a route the places that it already passes,
    never changes how long a walk takes, apart from the rounding of lengths to centimeters.
 8. In every second a walker is on their route, never ahead of where their speed would have them,
@@ -38,6 +38,12 @@
   never misled.
 - A notice has "died out" when its area lost its last copy for good. A copy that's carried out and
   back in revives the notice, so that only counts as a gap.
+- A missing version has come back if a phone holds it inside its area at any point in a second of
+  its section. If it's dropped in that second, it's lost again then, handed on or not, and of
+  several such phones the one who set out first is named. The line about older versions only goes by
+  the end of each second.
+- A late copy that a full phone turns down tells its owner, but was never held. So with `--delay`,
+  someone can be told of a notice after it has died.
 - Both phones have to be inside the area for a copy: the giver when it sends, and the receiver when
   the message arrives.
 - Phones agree on the time. One with a slow clock, or one that lies, isn't simulated.

@@ -188,12 +188,16 @@ Finding that version in the file, checking the poster, and accepting every corre
 withdrawal are only tested.
 
 **Proved of the results behind the report,** in each second that a version's area is checked:
-- The version is counted as missing exactly when no phone in the area has that very one.
-- An older version is noted as held exactly when a phone in the area has one.
+- The version is counted as missing exactly when no phone in the area ends the second with that very
+  one.
+- If a phone in the area has it, or dropped it in that second, it isn't said to have been lost any
+  earlier. A phone notes just the notices that it drops for room.
+- An older version is noted as held exactly when a phone in the area ends the second with one.
 - Everyone there but the version's poster is listed as a visitor, from the first second that they're
   found there. The check adds nobody else, takes nobody off, and marks nobody as told.
 - When the last copy is lost, the walker who's named had it at the check before. The cause given is
-  that their walk is over, or else that they're outside the area, or else that they dropped it.
+  that their walk is over, or else that they're outside the area, or else that they dropped it. If it
+  was already missing, the loss only moves to someone who dropped it in the area in this second.
 
 It's also proved that a visitor's result (in time, too late, never told or misled) follows from
 three times: when they were told this version, when they were first told an older one, and when they

@@ -34,16 +34,23 @@ pub fn Memory.drop_expired(edit self, now: Second) {
   @notices.retain(held => held.is_live(now))
 }
 
-// Adds a notice. A full phone first drops another.
-pub fn Memory.add(edit self, take notice: Notice, position: Point, worth: fn(Notice) -> Worth) {
+// Adds a notice. A full phone first drops another, which is returned.
+pub fn Memory.add(
+  edit self,
+  take notice: Notice,
+  position: Point,
+  worth: fn(Notice) -> Worth,
+) -> Notice? {
   claim @notices.has(old notice)
   claim @notices.size == min(old @notices.size + 1, @capacity)
   claim every held in @notices { held == old notice or (old @notices).has(held) }
   claim every held in old @notices { @notices.has(held) or old @notices.size == @capacity }
   claim drops_left_areas_first(old @notices, @notices, position)
 
-  if @notices.size == @capacity { @notices.remove(@first_to_drop(position, worth)) }
+  is_full = @notices.size == @capacity
+  dropped = if is_full { @notices.remove(@first_to_drop(position, worth)) } else { none }
   @notices.push(notice)
+  dropped
 }
 
 // Puts the notice in the place of the version that's held.

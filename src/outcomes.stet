@@ -109,7 +109,15 @@ fn Outcome.observe(edit self, posting: Posting, walks: [Walk], world: World) {
   spec has_stale = any _, each in world.phones { holds_older(each, posting.notice) }
   claim @older_last_held == if has_stale { world.now } else { old @older_last_held }
 
-  // A loss is dated when it's first seen, and is put down to the holder of the second before.
+  // It's never said to have been lost before a second in which a phone had it in its area.
+  claim every _, each in world.phones {
+    if holds(each, posting.notice) or dropped_inside(each, posting.notice) {
+      if @presence is :lost(latest) { latest.time == world.now }
+    }
+  }
+
+  // A loss is dated when it's first seen, and is put down to the holder of the second before. It
+  // then stands, unless a phone has had the version in the area again, and dropped it.
   claim if @presence is :lost(latest) {
     match old @presence {
       :held_by(named) => latest == Loss {
@@ -118,6 +126,10 @@ fn Outcome.observe(edit self, posting: Posting, walks: [Walk], world: World) {
         cause: cause_of_loss(world.phones.get(named), posting.notice),
       }
       :lost(earlier) => latest == earlier
+        or (latest.time == world.now
+          and latest.cause is :dropped
+          and world.phones.get(latest.holder) is some(its)
+          and dropped_inside(its, posting.notice))
     }
   }
 
@@ -163,7 +175,31 @@ fn Outcome.observe(edit self, posting: Posting, walks: [Walk], world: World) {
   } else if @presence is :held_by(last) {
     cause = cause_of_loss(world.phones.get(last), posting.notice)
     @presence = :lost(Loss { time: world.now, holder: last, cause })
+  } else if @presence is :lost(loss) and first_dropper(world, posting.notice) is some(walker) {
+    // It came back, but didn't last to the end of the second.
+    @gap_seconds += world.now - loss.time
+    @presence = :lost(Loss { time: world.now, holder: walker, cause: :dropped })
   }
+}
+
+// Of those who dropped this version inside its area in this second, the one who set out first.
+fn first_dropper(world: World, notice: Notice) -> PhoneId? {
+  claim match result {
+    some(named) => world.phones.get(named) is some(its) and dropped_inside(its, notice)
+    none => every _, each in world.phones { not dropped_inside(each, notice) }
+  }
+
+  for walker, phone in world.phones {
+    has_dropped = phone.dropped.any(gone => gone.id == notice.id and gone.version == notice.version)
+    if has_dropped and notice.area.contains(phone.motion.position) { return walker }
+  }
+
+  none
+}
+
+spec fn dropped_inside(phone: Phone, notice: Notice) -> Bool {
+  notice.area.contains(phone.motion.position)
+    and any gone in phone.dropped { gone.id == notice.id and gone.version == notice.version }
 }
 
 spec fn holds(phone: Phone, notice: Notice) -> Bool {

@@ -152,6 +152,20 @@ test "of two last holders who go in the same second, the one who set out first i
   expect outcome_of(people).presence == lost(21, 1, :walk_ended)
 }
 
+test "of two who bring a notice back and drop it in one second, the one who set out first is named" {
+  people = """
+    walk ann at 0:00:05 speed 2 route museum wait 15s east museum
+    walk bo  at 0:00:00 speed 2 route museum wait 20s west museum
+    """
+  notices = """
+    {moved}
+    notice buns by ann at 0:02:50 home museum radius 100 lifetime 1m says Buns
+    notice sale by bo at 0:02:50 home museum radius 100 lifetime 1m says Sale
+    """
+  outcome = outcome_of(people, notices, capacity: 1)
+  expect outcome.presence == lost(170, 1, :dropped) and outcome.gap_seconds == 99
+}
+
 test "no visit, telling, arrival or return counts once the next version is posted" {
   // Ann is back in the area at 0:02:30, just as Bo reaches the home point, and tells him later.
   people = """

@@ -11,6 +11,7 @@ pub type Phone {
   pub readonly now: Second,
   pub readonly motion: Motion,
   pub readonly memory: Memory,
+  pub readonly dropped: List<Notice> = [],  // in this second, to make room
   pub readonly shown: Map<NoticeId, Known> = Map(),
   pub readonly neighbors: Neighbors = Neighbors.new(),
 }
@@ -53,7 +54,7 @@ pub data Handover { to: PhoneId, notice: Notice }
 
 pub fn Phone.new(id: PhoneId, capacity: Capacity, now: Second, position: Point) -> Phone {
   claim result.memory.notices.is_empty() and result.memory.capacity == capacity
-  claim result.shown.is_empty() and result.neighbors.latest.is_empty()
+  claim result.dropped.is_empty() and result.shown.is_empty() and result.neighbors.latest.is_empty()
   claim result.id == id and result.now == now
   claim result.motion.position == position and result.motion.previous == position
 
@@ -66,6 +67,7 @@ pub fn Phone.tick(edit self, position: Point) {
   claim @motion.previous == old @motion.position
   claim @id == old @id and @memory.capacity == old @memory.capacity
   claim @memory.notices == (old @memory.notices).filter(held => @now < held.expires)
+  claim @dropped.is_empty()
   claim @neighbors.kept_just_the_recent(old @neighbors, @now)
   claim every id: NoticeId {
     @shown.get(id)
@@ -75,6 +77,7 @@ pub fn Phone.tick(edit self, position: Point) {
   @now += 1
   @motion = Motion { position, previous: @motion.position }
   @memory.drop_expired(@now)
+  @dropped.clear()
   @shown.retain((_, known) => @now < known.expires)
   @neighbors.forget_old(@now)
 }
@@ -217,7 +220,8 @@ pub fn Phone.post(edit self, notice: Notice) {
   }
 
   claim @showed_just(old @shown, notice)
-  claim identical(self, Phone { ..old self, memory: @memory, shown: @shown })
+  claim @noted_drops_since(old self)
+  claim identical(self, Phone { ..old self, memory: @memory, dropped: @dropped, shown: @shown })
 
   @take_in(notice, deserves_a_place: true)
 }
@@ -271,7 +275,8 @@ pub fn Phone.receive(edit self, notice: Notice) -> Receipt {
 
   claim (result is :news) == (is_allowed and notice.version > told)
   claim if is_allowed { @showed_just(old @shown, notice) }
-  claim identical(self, Phone { ..old self, memory: @memory, shown: @shown })
+  claim @noted_drops_since(old self)
+  claim identical(self, Phone { ..old self, memory: @memory, dropped: @dropped, shown: @shown })
 
   if not notice.may_be_copied(@motion.position, @now) or @is_stale(notice) { return :refused }
 
@@ -299,6 +304,15 @@ spec fn Phone.showed_just(self, before: Map<NoticeId, Known>, notice: Notice) ->
       and known.version == notice.version
       and known.expires == max(notice.expires, before.get(notice.id)?.expires else 0))
     and every id: NoticeId { id == notice.id or @shown.get(id) == before.get(id) }
+}
+
+// Just the notices that it no longer has in any version have been added to those that it dropped.
+spec fn Phone.noted_drops_since(self, before: Phone) -> Bool {
+  every notice: Notice {
+    @dropped.has(notice)
+      == (before.dropped.has(notice)
+        or (before.memory.notices.has(notice) and not @memory.has(notice.id)))
+  }
 }
 
 // The notice is where its other version was, and all the rest is as it was.
@@ -394,9 +408,11 @@ fn Phone.take_in(edit self, notice: Notice, deserves_a_place: Bool) {
   if @memory.has(notice.id) {
     if @is_news(notice) { @memory.swap_version(notice) }
   } else if deserves_a_place {
-    @memory.add(notice, @motion.position, held => {
+    pushed_out = @memory.add(notice, @motion.position, held => {
       held.worth(@motion, @now, @neighbors.holders(held))
     })
+
+    if pushed_out is some(gone) { @dropped.push(gone) }
   }
 
   // No copy can make the phone forget a version sooner, or an older one could then get back in.

@@ -15,7 +15,7 @@ pub data Telling { notice: NoticeId, version: Version, from: PhoneId, to: PhoneI
 
 pub type World {
   pub readonly now: Second = 0,
-  pub readonly phones: Map<PhoneId, Phone> = Map(),  // those that are switched on
+  pub readonly phones: Map<PhoneId, Phone> = Map(),  // those that are on, in the order they set out
   pub readonly posted: List<Size> = [],              // in this second, as indexes of postings
   pub readonly told: List<Telling> = [],             // in this second
   capacity: Capacity,
