@@ -796,3 +796,47 @@ test "a notice that's carried back in and dropped for its owner's post dies then
     s       10:31:10  10:31:10  g   -              in time
     """)
 }
+
+const short_street = "place a 0 0\nplace b 60 0\nstreet a b\n"
+const passing = "walk g at 10:00 speed 1 route a wait 1h\nwalk v at 10:01 speed 5 route b a b\n"
+const warning = "notice flood by g at 10:00 home a radius 50 lifetime 1h urgent says Flood"
+
+fn offer(n: Int) -> Text {
+  "notice o{n} by g at 10:00 home a radius 500 lifetime 1h says Sale"
+}
+
+test "notices on lines that end in bare carriage returns are posted" with scenarios {
+  notices = "# Today's notices\r{warning}\r{offer(1)}\r"
+  sections = """
+    flood: Flood
+    Posted as urgent by g at 10:00:00, for 50 m around a, until 11:00:00.
+    Died out at 11:00:00, when its lifetime ended.
+    1 visitor: 1 in time, 0 too late, 0 never told.
+
+    walker  entered   told      by  at home point  result
+    v       10:01:02  10:01:08  g   10:01:12       in time
+
+    o1: Sale
+    Posted by g at 10:00:00, for 500 m around a, until 11:00:00.
+    Died out at 11:00:00, when its lifetime ended.
+    1 visitor: 1 in time, 0 too late, 0 never told.
+
+    walker  entered   told      by  at home point  result
+    v       10:01:00  10:01:09  g   10:01:12       in time
+    """
+  expect_result(short_street, passing, notices, "--loss 0", CommandResult {
+    stdout: "{sections}\n",
+  })
+}
+
+test "all three files can have carriage returns, and a mistake is given its own line"
+    with scenarios {
+  with_tool(() => {
+    write_file("map", short_street.replace("\n", "\r"))
+    write_file("walks", passing.replace("\n", "\r"))
+    write_file("notices", "# Today's notices\r\n{warning}\r\r{offer(1)}\nnotice broken\r")
+    ended = run_command("map walks notices --loss 0")
+    expect ended.exit_code == 1 and ended.stdout == ""
+    expect ended.stderr.starts_with("notices: notices:5: expected `notice NAME")
+  })
+}
