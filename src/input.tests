@@ -29,3 +29,39 @@ test "blank lines and comments are skipped, but counted" {
     words => fail invalid(words.join("+")),
   ) fails InvalidLine { number: 3, reason: "bad+words" }
 }
+
+table Ending      | text: Str {
+  line_feed       | "\n"
+  carriage_return | "\r"
+  both            | "\r\n"
+}
+
+type Line = statement | comment | spaces | empty
+
+test "each statement is read, and has its line's number, however the lines end" (
+  lines: List<(Line, Ending)>,
+  is_last_ended: Bool,
+) {
+  var text: Text = each("", "\u{feff}"), numbers = List<Int>()
+  for index, (line, ending) in lines {
+    if line is :statement { numbers.push(index + 1) }
+    match line {
+      :statement => text.add("line {index + 1}")
+      :comment => text.add("# a remark")
+      :spaces => text.add("  ")
+      // With nothing between them, these two endings would be one.
+      :empty => if text.ends_with("\r") and ending is :line_feed { text.add(" ") }
+    }
+
+    if is_last_ended or index < lines.size - 1 { text.add(ending.text) }
+  }
+
+  var statements = List<Text>()
+  each_statement(text, words => statements.push(words.join("+")))
+  expect statements == numbers.map(number => "line+{number}")
+
+  number = numbers.last() else return
+  expect each_statement(text, words => {
+    if words[1] == "{number}" { fail invalid("the last") }
+  }) fails InvalidLine { number, reason: "the last" }
+}
