@@ -42,7 +42,8 @@ It exits with 1 for a mistake in a file, 2 for a wrong option or a file that can
 output was lost. A closed pipe, as with `| head`, ends it quietly with 141.
 
 ## The files
-Each has one statement on a line. Blank lines, and lines that begin with `#`, are skipped.
+Each has one statement on a line. Blank lines, and lines that begin with `#`, are skipped. A line
+ends with a line feed, a carriage return, or a carriage return and a line feed.
 
 **The map** has places, at X and Y in meters, and streets that run straight from each of their
 places to the next. A place comes before the streets that use it.

@@ -10,7 +10,9 @@ pub fn invalid(take reason: Text) -> Invalid { Invalid { reason } }
 
 // Passes on the words of each line that isn't blank or a comment.
 pub fn each_statement(text: Str, handle: fn([Str]) fails Invalid) {
-  for index, line in text.lines() {
+  // `lines` doesn't take a bare carriage return as an ending.
+  with_line_feeds = text.replace("\r\n", "\n").replace("\r", "\n")
+  for index, line in with_line_feeds.lines() {
     if line.is_blank() or line.trim().starts_with("#") { continue }
     handle(line.words().list()) catch e { fail InvalidLine { number: index + 1, reason: e.reason } }
   }
