@@ -840,3 +840,44 @@ test "all three files can have carriage returns, and a mistake is given its own 
     expect ended.stderr.starts_with("notices: notices:5: expected `notice NAME")
   })
 }
+
+// The warning, and then the offers o1, o2 and so on.
+fn warning_and_offers(count: Size) -> Text {
+  "{warning}\n{List.filled_by(count, n => offer(n + 1)).join("\n")}\n"
+}
+
+// The section on the warning, if n is 0, or else on an offer. v is told at that second past 10:01.
+fn passing_section(n: Int, second: Int) -> Text {
+  (heading, posted, radius, entered) = if n == 0 {
+    ("flood: Flood", "Posted as urgent", 50, "10:01:02")
+  } else {
+    ("o{n}: Sale", "Posted", 500, "10:01:00")
+  }
+
+  (totals, verdict) = if second <= 12 {
+    ("1 in time, 0 too late", "in time")
+  } else {
+    ("0 in time, 1 too late", "too late")
+  }
+
+  """
+    {heading}
+    {posted} by g at 10:00:00, for {radius} m around a, until 11:00:00.
+    Died out at 11:00:00, when its lifetime ended.
+    1 visitor: {totals}, 0 never told.
+
+    walker  entered   told      by  at home point  result
+    v       {entered}  10:01:{second.zero_pad(2)}  g   10:01:12       {verdict}
+
+    """
+}
+
+test "a warning is sent as soon as it can be, and the offers wait" with scenarios {
+  (options, told) = each(
+    ("--loss 0", [8, 9, 10, 11, 12, 13, 14, 15][..]),
+    ("--loss 0 --range 100", [2, 0, 1, 3][..]),
+  )
+  stdout = List.filled_by(told.size, n => passing_section(n, told[n])).join("\n")
+  notices = warning_and_offers(told.size - 1)
+  expect_result(short_street, passing, notices, options, CommandResult { stdout })
+}
