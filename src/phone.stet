@@ -134,6 +134,13 @@ pub fn Phone.next_handover(self) -> Handover? {
     }
   }
 
+  // A warning never waits behind an ordinary notice.
+  claim if result is some(chosen) and not chosen.notice.is_urgent {
+    every held in @memory.notices {
+      every receiver in receivers { not (held.is_urgent and @could_give(held, receiver)) }
+    }
+  }
+
   contacts = @neighbors.in_contact(@now)
   offers = @memory.notices.map(held => @best_offer(held, contacts))
   index = try offers.find_max_by(offer => offer?.worth else -1)
