@@ -1,19 +1,17 @@
 # Notes
 
 ## Open questions about the spec
-- Should an urgent notice outlast an ordinary one even after the phone has left its area? The ticket
-  on urgency says that a phone would rather lose an ordinary notice, but SPEC.md says that those
-  whose areas it has left go first (rule 4). Where they clash, rule 4 is kept: the urgent notice is
-  dropped before an ordinary one whose area the phone is in, even a copy that has just arrived.
+None.
 
 ## Rules that must always hold
 1. A notice is never copied outside its area.
 2. A notice is never copied, or kept, after its lifetime ends.
 3. Handing a notice on never extends its lifetime, or changes it in any other way.
-4. A full phone drops notices whose areas it has left before any whose areas it's still in. It never
-   holds more than it has room for, and drops no live notice while it has room.
-5. A phone that can hand something on does, and picks by how scarce the notice is nearby and how
-   long the receiver is likely to stay.
+4. A full phone drops notices whose areas it has left before any whose areas it's still in, whatever
+   their urgency. It never holds more than it has room for, and drops no live notice while it has
+   room.
+5. A phone that can hand something on does, and picks by urgency, how scarce the notice is nearby
+   and how long the receiver is likely to stay, in the order that README.md gives.
 6. The report is true: nobody is listed as told who wasn't, nobody who was in the area at a
    whole second is left out, and a notice is never said to have died before a second in which a
    phone held it inside its area.
@@ -31,6 +29,7 @@
 12. A phone that holds an ordinary notice never turns down an urgent copy for lack of room.
 13. Every copy and every version of a notice is exactly as urgent as the original.
 14. Urgency makes no difference to the report on files that have no urgent notice.
+15. A phone never sends an ordinary copy while it could send an urgent one.
 
 ## Other rules
 - "In time" means no later than the walker's first arrival at the notice's home point. Someone who

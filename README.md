@@ -106,7 +106,8 @@ withdrawals are as urgent as their notice, and it's a mistake to mark one.
 
 A full phone would rather lose an ordinary notice than an urgent one, however scarce the ordinary
 one is. There are two exceptions: **a notice whose area it has left still goes first, even an urgent
-one,** and what its owner posts is always kept. Urgency doesn't change what phones ask for or send.
+one,** and what its owner posts is always kept. Urgent copies are also sent before ordinary ones.
+Urgency doesn't change what phones ask for.
 
 In example/urgent.notices, the notice about the entrance competes with a shop's offer. With
 `--capacity 1` it would reach only 3 people in time if it were ordinary, but its section begins:
@@ -121,10 +122,10 @@ A phone (src/phone.stet) knows the time, its own position and what it hears. Eac
 
 1. Drops the notices that have expired.
 2. Broadcasts a beacon, which says how it's moving, what it holds and whether it has room.
-3. Sends one copy to one neighbor, picking the copy that's worth most. That's the receiver's likely
-   stay in the area, divided by one more than the number of nearby holders. The stay assumes that
-   they have kept their speed and heading since their beacon was sent. It counts from now, for at
-   most ten minutes, or until the notice expires.
+3. Sends one copy to one neighbor: an urgent one if it can, and then the one that's worth most.
+   That's the receiver's likely stay in the area, divided by one more than the number of nearby
+   holders. The stay assumes that they have kept their speed and heading since their beacon was
+   sent. It counts from now, for at most ten minutes, or until the notice expires.
 4. Accepts a copy that arrives if it's in the area and the notice is live. If it's full, it drops a
    notice whose area it has left, or else the ordinary one that's worth least, or if all are urgent,
    whichever is worth least. That may be the new one. Its owner is told either way.
@@ -169,9 +170,11 @@ Asking and sending:
 - Its beacon gives its true time, motion, notices and versions.
 - It always asks for a version that's news, and never for an older one. It asks for a version that
   it gave up exactly when it has room.
-- If there's a copy that it may send to a neighbor who wants it, it sends one, and no other is worth
-  more. A neighbor is a phone whose beacon arrived in this second, unless that beacon is no newer
-  than one that it remembers from them.
+- If there's a copy that it may send to a neighbor who wants it, it sends one. A neighbor is a phone
+  whose beacon arrived in this second, unless that beacon is no newer than one that it remembers
+  from them.
+- It never sends an ordinary copy while it could send an urgent one, and no other that's as urgent
+  is worth more.
 - A copy's worth and the likely stay are as in step 3 above. A copy is worth nothing to someone
   whose heading has taken them off the map.
 - The nearby holders are the phones heard in the last 30 seconds whose latest beacon had them in the

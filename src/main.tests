@@ -630,20 +630,20 @@ test "ordinary notices push each other out, and leave an urgent one alone" with 
     flood: The cellar is flooded.
     Posted as urgent by ana at 10:00:00, for 100 m around museum, until 10:01:30.
     Died out at 10:01:30, when its lifetime ended.
-    2 visitors: 0 in time, 2 too late, 0 never told.
-
-    walker  entered   told      by   at home point  result
-    baker   10:00:10  10:00:11  ana  10:00:10       too late
-    seller  10:01:00  10:01:01  ana  10:01:00       too late
-
-    tour: A tour starts soon.
-    Posted by ana at 10:00:00, for 100 m around museum, until 10:04:00.
-    Died out early at 10:01:01, when seller had a full phone, which dropped the last copy in the area.
     2 visitors: 2 in time, 0 too late, 0 never told.
 
     walker  entered   told      by   at home point  result
     baker   10:00:10  10:00:10  ana  10:00:10       in time
     seller  10:01:00  10:01:00  ana  10:01:00       in time
+
+    tour: A tour starts soon.
+    Posted by ana at 10:00:00, for 100 m around museum, until 10:04:00.
+    Died out early at 10:01:00, when ana had a full phone, which dropped the last copy in the area.
+    2 visitors: 0 in time, 1 too late, 1 never told.
+
+    walker  entered   told      by   at home point  result
+    baker   10:00:10  10:00:11  ana  10:00:10       too late
+    seller  10:01:00  -         -    10:01:00       never told
 
     buns: Fresh buns.
     Posted by baker at 10:00:10, for 100 m around museum, until 10:05:10.

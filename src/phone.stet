@@ -118,8 +118,8 @@ pub fn Phone.hear(edit self, take beacon: Frozen<Beacon>) {
   @neighbors.hear(beacon, @now)
 }
 
-// Picks the one copy that there's time to send in this second: the one that's worth most, out of
-// all that may be made.
+// Picks the one copy that there's time to send in this second: an urgent one if it can, and then
+// the one that's worth most.
 pub fn Phone.next_handover(self) -> Handover? {
   spec receivers = @neighbors.in_contact(@now)
   claim (result is none) == every held in @memory.notices {
@@ -130,7 +130,7 @@ pub fn Phone.next_handover(self) -> Handover? {
     @memory.notices.has(chosen.notice) and any receiver in receivers {
       receiver.from == chosen.to
         and @could_give(chosen.notice, receiver)
-        and @is_unbeaten(@worth_to(chosen.notice, receiver), receivers)
+        and @is_unbeaten(chosen.notice.is_urgent, @worth_to(chosen.notice, receiver), receivers)
     }
   }
 
@@ -143,15 +143,16 @@ pub fn Phone.next_handover(self) -> Handover? {
 
   contacts = @neighbors.in_contact(@now)
   offers = @memory.notices.map(held => @best_offer(held, contacts))
-  index = try offers.find_max_by(offer => offer?.worth else -1)
+  index = try offers.find_max_by(offer => offer?.priority else (false, -1))
 
   // The best of the best offers beats every copy. The proof is slow to find that by itself.
-  prove if offers[index] is some(best) { @is_unbeaten(best.worth, receivers) }
+  prove if offers[index] is some(best) { @is_unbeaten(best.priority.0, best.priority.1, receivers) }
 
   Handover { to: (try offers[index]).to, notice: @memory.notices[index] }
 }
 
-data Offer { to: PhoneId, worth: Worth }
+// The priority is whether the notice is urgent, and then what the copy is worth.
+data Offer { to: PhoneId, priority: (Bool, Int) }
 
 // The best receiver for one notice.
 fn Phone.best_offer(self, notice: Notice, contacts: [Frozen<Beacon>]) -> Offer? {
@@ -160,13 +161,13 @@ fn Phone.best_offer(self, notice: Notice, contacts: [Frozen<Beacon>]) -> Offer? 
     any receiver in contacts {
       receiver.from == offer.to
         and @could_give(notice, receiver)
-        and offer.worth == @worth_to(notice, receiver)
+        and offer.priority == (notice.is_urgent, @worth_to(notice, receiver))
     }
   }
 
   claim if result is some(offer) {
     every contact in contacts {
-      if @could_give(notice, contact) { @worth_to(notice, contact) <= offer.worth }
+      if @could_give(notice, contact) { @worth_to(notice, contact) <= offer.priority.1 }
     }
   }
 
@@ -179,7 +180,7 @@ fn Phone.best_offer(self, notice: Notice, contacts: [Frozen<Beacon>]) -> Offer? 
 
   holders = @neighbors.holders(notice)
   best = try takers.max_by(taker => (@worth_of_giving(notice, taker, holders), @lot(taker.from)))
-  Offer { to: best.from, worth: @worth_of_giving(notice, best, holders) }
+  Offer { to: best.from, priority: (notice.is_urgent, @worth_of_giving(notice, best, holders)) }
 }
 
 // A beacon may have been slow, so the stay is counted from where it puts the receiver by now.
@@ -207,10 +208,12 @@ spec fn Phone.worth_to(self, notice: Notice, receiver: Beacon) -> Int {
   notice.worth(by_now, @now, @neighbors.holders(notice))
 }
 
-spec fn Phone.is_unbeaten(self, worth: Int, contacts: [Frozen<Beacon>]) -> Bool {
+spec fn Phone.is_unbeaten(self, is_urgent: Bool, worth: Int, contacts: [Frozen<Beacon>]) -> Bool {
   every held in @memory.notices {
     every contact in contacts {
-      if @could_give(held, contact) { @worth_to(held, contact) <= worth }
+      if @could_give(held, contact) {
+        if held.is_urgent != is_urgent { is_urgent } else { @worth_to(held, contact) <= worth }
+      }
     }
   }
 }

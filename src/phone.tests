@@ -267,10 +267,10 @@ test "a full phone doesn't ask for an urgent notice that it gave up, but keeps o
   expect phone.memory.notices == [warning]
 }
 
-test "a scarcer ordinary notice is handed on before an urgent one" {
+test "an urgent notice is handed on before a scarcer ordinary one" {
   var phone = phone_with([urgent(sample(1)), sample(2)])
   phone.hear(beacon_of(5, held: [1]))
   phone.tick(at(0))
   phone.hear(beacon_of(6))
-  expect phone.next_handover() == Handover { to: PhoneId(6), notice: sample(2) }
+  expect phone.next_handover() == Handover { to: PhoneId(6), notice: urgent(sample(1)) }
 }
