@@ -881,3 +881,19 @@ test "a warning is sent as soon as it can be, and the offers wait" with scenario
   notices = warning_and_offers(told.size - 1)
   expect_result(short_street, passing, notices, options, CommandResult { stdout })
 }
+
+// The times depend on the seed. But v is in range for 14 seconds before the home point, and as long
+// again after it, which is plenty for eight copies.
+test "with a short delay, a passer-by is warned in time, and told of every offer" with scenarios {
+  with_tool(() => {
+    write_file("map", short_street)
+    write_file("walks", passing.replace("speed 5", "speed 1.4"))
+    write_file("notices", warning_and_offers(7))
+    for seed in 1..=10 {
+      output = printed("--loss 0 --delay 5 --seed {seed}")
+      rows = output.lines().filter(line => line.starts_with("v "))
+      expect rows.size == 8 and rows[0].ends_with("in time")
+      expect rows.count(row => row.ends_with("never told")) == 0
+    }
+  })
+}
