@@ -296,13 +296,19 @@ fn holders_of(
   conditions: Conditions,
 ) -> Map<(Int, Int), Set<Int>> {
   var holders = Map<(Int, Int), Set<Int>>()
-  _ = plain.run_on_radio(scenario, capacity, conditions, phone => {
-    for held in phone.memory.notices {
-      if not are_within(phone.motion.position, held.area.home, held.area.radius) { continue }
-      posting = index_of(scenario, held.id, held.version)
-      holders.get_or_insert((posting, phone.now), Set()).add(Int(phone.id))
-    }
-  })
+  _ = plain.run_on_radio(
+    scenario,
+    capacity,
+    conditions,
+    phone => {
+      for held in phone.memory.notices {
+        if not are_within(phone.motion.position, held.area.home, held.area.radius) { continue }
+        posting = index_of(scenario, held.id, held.version)
+        holders.get_or_insert((posting, phone.now), Set()).add(Int(phone.id))
+      }
+    },
+    (_, _) => {},
+  )
 
   holders
 }

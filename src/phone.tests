@@ -1,4 +1,7 @@
+import ./plain
+import ./radio { Conditions }
 import ./samples { at, beacon_of, ids, sample, urgent, version_of }
+import ./towns { are_within, random_town, restless_town }
 
 fn phone_with(notices: [Notice], capacity: Capacity = 9, id: Int = 0) -> Phone {
   var phone = Phone.new(PhoneId(id), capacity, 0, at(0))
@@ -273,4 +276,58 @@ test "an urgent notice is handed on before a scarcer ordinary one" {
   phone.tick(at(0))
   phone.hear(beacon_of(6))
   expect phone.next_handover() == Handover { to: PhoneId(6), notice: urgent(sample(1)) }
+}
+
+data Candidate { notice: Notice, receiver: Frozen<Beacon> }
+
+// Every copy that the phone may send in this second.
+fn candidates_of(phone: Phone) -> List<Candidate> {
+  var found = List<Candidate>()
+  for notice in phone.memory.notices {
+    for receiver in phone.neighbors.in_contact(phone.now) {
+      are_inside = [phone.motion.position, receiver.motion.position].all(
+        position => are_within(position, notice.area.home, notice.area.radius)
+      )
+      if are_inside and receiver.wants(notice) { found.push(Candidate { notice, receiver }) }
+    }
+  }
+
+  found
+}
+
+// Sets aside the others, unless that would leave none.
+fn prefer(edit left: List<Candidate>, is_preferred: fn(Candidate) -> Bool) {
+  if left.any(is_preferred) { left.retain(is_preferred) }
+}
+
+// The test keeps its own log of what was sent, and never forgets any of it.
+test "every phone chooses among its copies in the order that README.md gives" (seed: Int) {
+  scenario = if each(false, true) { restless_town(seed) } else { random_town(seed) }
+  delay = each(0, 1, 4)
+  conditions = Conditions { range: 3000, loss: 30, max_delay: delay, seed }
+  var last_sent = Map<(PhoneId, PhoneId, NoticeId, Int), Int>()
+  _ = plain.run_on_radio(
+    scenario,
+    4,
+    conditions,
+    _ => {},
+    (phone, choice) => {
+      var left = candidates_of(phone)
+      expect (choice is none) == left.is_empty()
+      chosen = choice else return
+
+      prefer(edit left, option => {
+        key = (phone.id, option.receiver.from, option.notice.id, option.notice.version)
+        sent = last_sent.get(key) else return true
+        phone.now - sent > 2 * delay
+      })
+
+      prefer(edit left, option => option.notice.is_urgent)
+      expect left.any(
+        option => option.notice == chosen.notice and option.receiver.from == chosen.to
+      )
+
+      last_sent[(phone.id, chosen.to, chosen.notice.id, chosen.notice.version)] = phone.now
+    },
+  )
 }

@@ -2,7 +2,7 @@
 import ./memory { Capacity }
 import ./neighbors { PhoneId }
 import ./notice { Notice, Second }
-import ./phone { Phone }
+import ./phone { Handover, Phone }
 import ./radio { Conditions, Delivery, Radio }
 import ./simulation { Scenario, Telling }
 
@@ -42,12 +42,14 @@ pub fn run(
   snapshots
 }
 
-// The same over the real radio. `watch` is shown a phone after each move, post and message.
+// The same over the real radio. `watch` is shown a phone after each move, post and message, and
+// `watch_choice` after it has chosen what to send.
 pub fn run_on_radio(
   scenario: Scenario,
   capacity: Capacity,
   conditions: Conditions,
   watch: fn(Phone),
+  watch_choice: fn(Phone, Handover?),
 ) -> Map<Int, Snapshot> {
   var air = Radio.new(conditions)
   run(scenario, capacity, (edit phones, now) => {
@@ -57,7 +59,9 @@ pub fn run_on_radio(
     for _, phone in phones { air.broadcast(phone.beacon()) }
     late = pass_on(edit phones, air.take_arrivals(), watch)
     for id, phone in phones {
-      if phone.next_handover() is some(chosen) { air.send(id, chosen.to, chosen.notice) }
+      choice = phone.next_handover()
+      watch_choice(phone, choice)
+      if choice is some(chosen) { air.send(id, chosen.to, chosen.notice) }
     }
 
     late + pass_on(edit phones, air.take_arrivals(), watch)

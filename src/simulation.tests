@@ -248,6 +248,6 @@ test "on a poor radio, every message that gets through is passed on, however lat
 ) {
   scenario = random_town(seed)
   conditions = Conditions { range: 3000, loss: 20, max_delay, seed }
-  expected = plain.run_on_radio(scenario, spare + 1, conditions, _ => {})
+  expected = plain.run_on_radio(scenario, spare + 1, conditions, _ => {}, (_, _) => {})
   expect_run(scenario, spare + 1, conditions, expected)
 }
