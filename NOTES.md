@@ -29,7 +29,8 @@ None.
 12. A phone that holds an ordinary notice never turns down an urgent copy for lack of room.
 13. Every copy and every version of a notice is exactly as urgent as the original.
 14. Urgency makes no difference to the report on files that have no urgent notice.
-15. A phone never sends an ordinary copy while it could send an urgent one.
+15. A phone never sends an ordinary copy while it could send an urgent one that isn't on its way.
+16. A phone never repeats a copy that's on its way while it could send one that isn't.
 
 ## Other rules
 - "In time" means no later than the walker's first arrival at the notice's home point. Someone who

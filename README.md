@@ -118,17 +118,27 @@ In example/urgent.notices, the notice about the entrance competes with a shop's 
     10 visitors: 7 in time, 0 too late, 3 never told.
 
 ## What each phone does
-A phone (src/phone.stet) knows the time, its own position and what it hears. Each second, it:
+A phone (src/phone.stet) knows the time, its own position, what it hears and the radio's longest
+delay. Each second, it:
 
 1. Drops the notices that have expired.
 2. Broadcasts a beacon, which says how it's moving, what it holds and whether it has room.
-3. Sends one copy to one neighbor: an urgent one if it can, and then the one that's worth most.
-   That's the receiver's likely stay in the area, divided by one more than the number of nearby
-   holders. The stay assumes that they have kept their speed and heading since their beacon was
-   sent. It counts from now, for at most ten minutes, or until the notice expires.
+3. Sends one copy to one neighbor who wants it, if both are in the notice's area.
 4. Accepts a copy that arrives if it's in the area and the notice is live. If it's full, it drops a
    notice whose area it has left, or else the ordinary one that's worth least, or if all are urgent,
    whichever is worth least. That may be the new one. Its owner is told either way.
+
+It chooses the copy to send in this order:
+
+1. It sets aside copies that are on their way, unless all are. A copy is on its way if this phone
+   last sent that version to that neighbor at most twice `--delay` seconds ago, lost or not. With no
+   delay, none is.
+2. If any that remain are urgent, it sets aside the ordinary ones, whatever their worth.
+3. It picks the remaining copy that's worth most.
+
+A copy's worth is the receiver's likely stay in the area, divided by one more than the number of
+nearby holders. The stay assumes that they have kept their speed and heading since their beacon was
+sent. It counts from now, for at most ten minutes, or until the notice expires.
 
 Versions, including withdrawals, travel and take room as notices do. A newer one takes the place of
 the older one that a phone holds, and nothing else is dropped. Once its owner has been told a
@@ -173,9 +183,11 @@ Asking and sending:
 - If there's a copy that it may send to a neighbor who wants it, it sends one. A neighbor is a phone
   whose beacon arrived in this second, unless that beacon is no newer than one that it remembers
   from them.
-- It never sends an ordinary copy while it could send an urgent one, and no other that's as urgent
-  is worth more.
-- A copy's worth and the likely stay are as in step 3 above. A copy is worth nothing to someone
+- It never repeats a copy that's on its way while it could send one that isn't. It notes each copy
+  that it sends, and forgets none that's still on its way.
+- It never sends an ordinary copy while it could send an urgent one that isn't on its way.
+- Of the copies that it doesn't set aside, none is worth more than the one that it sends.
+- A copy's worth and the likely stay are as described above. A copy is worth nothing to someone
   whose heading has taken them off the map.
 - The nearby holders are the phones heard in the last 30 seconds whose latest beacon had them in the
   area, holding that version or a later one.

@@ -1,10 +1,11 @@
-// The rules that each phone follows. A phone knows the time, its own position and what it hears on
-// the radio. It doesn't know the map, or where its owner is going.
+// The rules that each phone follows. A phone knows the time, its own position, what it hears on the
+// radio and how slow that can be. It doesn't know the map, or where its owner is going.
 import splitmix
 import ./geometry { Motion, Point }
 import ./memory { Capacity, Memory, drops_left_areas_first }
 import ./neighbors { Beacon, Neighbors, PhoneId }
 import ./notice { Notice, NoticeId, Second, Version, Worth }
+import ./outbox { Outbox, copy_id }
 
 pub type Phone {
   pub readonly id: PhoneId,
@@ -14,6 +15,7 @@ pub type Phone {
   pub readonly dropped: List<Notice> = [],  // in this second, to make room
   pub readonly shown: Map<NoticeId, Known> = Map(),
   pub readonly neighbors: Neighbors = Neighbors.new(),
+  pub readonly outbox: Outbox,
 }
   // No notice outlives its lifetime.
   claim every held in @memory.notices { @now < held.expires }
@@ -52,13 +54,26 @@ pub type Receipt = news | already_known | refused
 // A copy for one neighbor.
 pub data Handover { to: PhoneId, notice: Notice }
 
-pub fn Phone.new(id: PhoneId, capacity: Capacity, now: Second, position: Point) -> Phone {
+pub fn Phone.new(
+  id: PhoneId,
+  capacity: Capacity,
+  max_delay: Second,
+  now: Second,
+  position: Point,
+) -> Phone {
   claim result.memory.notices.is_empty() and result.memory.capacity == capacity
   claim result.dropped.is_empty() and result.shown.is_empty() and result.neighbors.latest.is_empty()
+  claim result.outbox.last_sent.is_empty() and result.outbox.max_delay == max_delay
   claim result.id == id and result.now == now
   claim result.motion.position == position and result.motion.previous == position
 
-  Phone { id, now, motion: Motion.standing(position), memory: Memory.new(capacity) }
+  Phone {
+    id,
+    now,
+    motion: Motion.standing(position),
+    memory: Memory.new(capacity),
+    outbox: Outbox.new(max_delay),
+  }
 }
 
 // Begins the next second, at a new position.
@@ -69,6 +84,7 @@ pub fn Phone.tick(edit self, position: Point) {
   claim @memory.notices == (old @memory.notices).filter(held => @now < held.expires)
   claim @dropped.is_empty()
   claim @neighbors.kept_just_the_recent(old @neighbors, @now)
+  claim @outbox.kept_all_on_their_way(old @outbox, @now)
   claim every id: NoticeId {
     @shown.get(id)
       == if (old @shown).get(id) is some(known) and @now < known.expires { known } else { none }
@@ -80,6 +96,7 @@ pub fn Phone.tick(edit self, position: Point) {
   @dropped.clear()
   @shown.retain((_, known) => @now < known.expires)
   @neighbors.forget_old(@now)
+  @outbox.forget_old(@now)
 }
 
 pub fn Phone.beacon(self) -> Beacon {
@@ -118,9 +135,23 @@ pub fn Phone.hear(edit self, take beacon: Frozen<Beacon>) {
   @neighbors.hear(beacon, @now)
 }
 
-// Picks the one copy that there's time to send in this second: an urgent one if it can, and then
-// the one that's worth most.
-pub fn Phone.next_handover(self) -> Handover? {
+// Gives the one copy that there's time to send in this second, and notes that it's on its way.
+pub fn Phone.hand_over(edit self) -> Handover? {
+  claim result == (old self).next_handover()
+  claim match result {
+    some(sent) => @outbox.noted_just(old @outbox, copy_id(sent.notice, sent.to), @now)
+    none => identical(@outbox, old @outbox)
+  }
+
+  claim identical(self, Phone { ..old self, outbox: @outbox })
+
+  handover = try @next_handover()
+  @outbox.note(copy_id(handover.notice, handover.to), @now)
+  handover
+}
+
+// Picks a copy that isn't on its way if it can, then an urgent one, and then the one worth most.
+fn Phone.next_handover(self) -> Handover? {
   spec receivers = @neighbors.in_contact(@now)
   claim (result is none) == every held in @memory.notices {
     every receiver in receivers { not @could_give(held, receiver) }
@@ -130,29 +161,42 @@ pub fn Phone.next_handover(self) -> Handover? {
     @memory.notices.has(chosen.notice) and any receiver in receivers {
       receiver.from == chosen.to
         and @could_give(chosen.notice, receiver)
-        and @is_unbeaten(chosen.notice.is_urgent, @worth_to(chosen.notice, receiver), receivers)
+        and @is_unbeaten(@priority_of(chosen.notice, receiver), receivers)
     }
   }
 
-  // A warning never waits behind an ordinary notice.
+  // Nobody waits while a copy that's on its way is sent again.
+  claim if result is some(chosen) and not @is_due(chosen.notice, chosen.to) {
+    every held in @memory.notices {
+      every receiver in receivers {
+        not (@could_give(held, receiver) and @is_due(held, receiver.from))
+      }
+    }
+  }
+
+  // A warning never waits behind an ordinary notice, unless it's already on its way.
   claim if result is some(chosen) and not chosen.notice.is_urgent {
     every held in @memory.notices {
-      every receiver in receivers { not (held.is_urgent and @could_give(held, receiver)) }
+      every receiver in receivers {
+        not (held.is_urgent and @could_give(held, receiver) and @is_due(held, receiver.from))
+      }
     }
   }
 
   contacts = @neighbors.in_contact(@now)
   offers = @memory.notices.map(held => @best_offer(held, contacts))
-  index = try offers.find_max_by(offer => offer?.priority else (false, -1))
+  index = try offers.find_max_by(offer => offer?.priority else (false, false, -1))
 
   // The best of the best offers beats every copy. The proof is slow to find that by itself.
-  prove if offers[index] is some(best) { @is_unbeaten(best.priority.0, best.priority.1, receivers) }
+  prove if offers[index] is some(best) { @is_unbeaten(best.priority, receivers) }
 
   Handover { to: (try offers[index]).to, notice: @memory.notices[index] }
 }
 
-// The priority is whether the notice is urgent, and then what the copy is worth.
-data Offer { to: PhoneId, priority: (Bool, Int) }
+// Whether a copy is due, whether it's urgent, and what it's worth. They're compared in that order.
+type Priority = (Bool, Bool, Int)
+
+data Offer { to: PhoneId, priority: Priority }
 
 // The best receiver for one notice.
 fn Phone.best_offer(self, notice: Notice, contacts: [Frozen<Beacon>]) -> Offer? {
@@ -161,13 +205,13 @@ fn Phone.best_offer(self, notice: Notice, contacts: [Frozen<Beacon>]) -> Offer? 
     any receiver in contacts {
       receiver.from == offer.to
         and @could_give(notice, receiver)
-        and offer.priority == (notice.is_urgent, @worth_to(notice, receiver))
+        and offer.priority == @priority_of(notice, receiver)
     }
   }
 
   claim if result is some(offer) {
     every contact in contacts {
-      if @could_give(notice, contact) { @worth_to(notice, contact) <= offer.priority.1 }
+      if @could_give(notice, contact) { @priority_of(notice, contact) <= offer.priority }
     }
   }
 
@@ -179,8 +223,17 @@ fn Phone.best_offer(self, notice: Notice, contacts: [Frozen<Beacon>]) -> Offer? 
   if takers.is_empty() { return none }
 
   holders = @neighbors.holders(notice)
-  best = try takers.max_by(taker => (@worth_of_giving(notice, taker, holders), @lot(taker.from)))
-  Offer { to: best.from, priority: (notice.is_urgent, @worth_of_giving(notice, best, holders)) }
+  best = try takers.max_by(taker => {
+    (@is_due(notice, taker.from), @worth_of_giving(notice, taker, holders), @lot(taker.from))
+  })
+
+  worth = @worth_of_giving(notice, best, holders)
+  Offer { to: best.from, priority: (@is_due(notice, best.from), notice.is_urgent, worth) }
+}
+
+// A copy is due unless it's on its way.
+fn Phone.is_due(self, notice: Notice, to: PhoneId) -> Bool {
+  not @outbox.is_on_its_way(copy_id(notice, to), @now)
 }
 
 // A beacon may have been slow, so the stay is counted from where it puts the receiver by now.
@@ -208,12 +261,14 @@ spec fn Phone.worth_to(self, notice: Notice, receiver: Beacon) -> Int {
   notice.worth(by_now, @now, @neighbors.holders(notice))
 }
 
-spec fn Phone.is_unbeaten(self, is_urgent: Bool, worth: Int, contacts: [Frozen<Beacon>]) -> Bool {
+spec fn Phone.priority_of(self, notice: Notice, receiver: Beacon) -> Priority {
+  (@is_due(notice, receiver.from), notice.is_urgent, @worth_to(notice, receiver))
+}
+
+spec fn Phone.is_unbeaten(self, priority: Priority, contacts: [Frozen<Beacon>]) -> Bool {
   every held in @memory.notices {
     every contact in contacts {
-      if @could_give(held, contact) {
-        if held.is_urgent != is_urgent { is_urgent } else { @worth_to(held, contact) <= worth }
-      }
+      if @could_give(held, contact) { @priority_of(held, contact) <= priority }
     }
   }
 }

@@ -3,8 +3,13 @@ import ./radio { Conditions }
 import ./samples { at, beacon_of, ids, sample, urgent, version_of }
 import ./towns { are_within, random_town, restless_town }
 
-fn phone_with(notices: [Notice], capacity: Capacity = 9, id: Int = 0) -> Phone {
-  var phone = Phone.new(PhoneId(id), capacity, 0, at(0))
+fn phone_with(
+  notices: [Notice],
+  capacity: Capacity = 9,
+  id: Int = 0,
+  max_delay: Second = 0,
+) -> Phone {
+  var phone = Phone.new(PhoneId(id), capacity, max_delay, 0, at(0))
   for held in notices { phone.post(held) }
   phone
 }
@@ -276,6 +281,31 @@ test "an urgent notice is handed on before a scarcer ordinary one" {
   phone.tick(at(0))
   phone.hear(beacon_of(6))
   expect phone.next_handover() == Handover { to: PhoneId(6), notice: urgent(sample(1)) }
+}
+
+// Begins the next second, in which the phone hears from one neighbor who has nothing.
+fn send_next(edit phone: Phone) -> Notice {
+  phone.tick(at(0))
+  phone.hear(beacon_of(5, sent: phone.now))
+  phone.hand_over()?.notice else panic("the neighbor wants them all")
+}
+
+test "a copy is on its way for twice the delay, and is only sent again sooner if all are" {
+  (max_delay, order) = each(
+    (0, [1, 1, 1, 1, 1, 1, 1, 1]),
+    (1, [1, 2, 3, 1, 2, 3, 1, 2]),
+    (2, [1, 2, 3, 1, 1, 1, 2, 3]),
+    (1_000_000_000, [1, 2, 3, 1, 1, 1, 1, 1]),
+  )
+  var phone = phone_with([sample(2), urgent(sample(1)), sample(3)], max_delay: max_delay)
+  for id in order { expect send_next(edit phone).id == NoticeId(id) }
+}
+
+test "an update isn't held back by an older version that's on its way" {
+  var phone = phone_with([sample(1), sample(2)], max_delay: 5)
+  expect send_next(edit phone) == sample(1)
+  phone.post(version_of(sample(1), 2))
+  expect send_next(edit phone) == version_of(sample(1), 2)
 }
 
 data Candidate { notice: Notice, receiver: Frozen<Beacon> }

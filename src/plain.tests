@@ -18,6 +18,7 @@ pub fn snapshot_of(phones: Map<PhoneId, Phone>, told: List<Telling>) -> Snapshot
 pub fn run(
   scenario: Scenario,
   capacity: Capacity,
+  max_delay: Second,
   talk: fn(edit Map<PhoneId, Phone>, Second) -> List<Telling>,
 ) -> Map<Int, Snapshot> {
   var phones = Map<PhoneId, Phone>(), snapshots = Map<Int, Snapshot>()
@@ -28,7 +29,7 @@ pub fn run(
         if edit phones.get(id) is some(phone) {
           phone.tick(position)
         } else {
-          phones[id] = Phone.new(id, capacity, now, position)
+          phones[id] = Phone.new(id, capacity, max_delay, now, position)
         }
       } else {
         phones.retain((other, _) => other != id)
@@ -52,14 +53,14 @@ pub fn run_on_radio(
   watch_choice: fn(Phone, Handover?),
 ) -> Map<Int, Snapshot> {
   var air = Radio.new(conditions)
-  run(scenario, capacity, (edit phones, now) => {
+  run(scenario, capacity, conditions.max_delay, (edit phones, now) => {
     for _, phone in phones { watch(phone) }
     post_due(edit phones, scenario, now, watch)
     air.tick(now, phones.map((id, phone) => (id, phone.motion.position)))
     for _, phone in phones { air.broadcast(phone.beacon()) }
     late = pass_on(edit phones, air.take_arrivals(), watch)
-    for id, phone in phones {
-      choice = phone.next_handover()
+    for id, edit phone in phones {
+      choice = phone.hand_over()
       watch_choice(phone, choice)
       if choice is some(chosen) { air.send(id, chosen.to, chosen.notice) }
     }

@@ -19,6 +19,7 @@ pub type World {
   pub readonly posted: List<Size> = [],              // in this second, as indexes of postings
   pub readonly told: List<Telling> = [],             // in this second
   capacity: Capacity,
+  max_delay: Second,
   radio: Radio,
   // The walks and the postings that are still to come, by index, with the next one last.
   coming_walks: List<Size>,
@@ -30,6 +31,7 @@ pub type World {
 pub fn run(scenario: Scenario, capacity: Capacity, conditions: Conditions, watch: fn(World)) {
   var world = World {
     capacity,
+    max_delay: conditions.max_delay,
     radio: Radio.new(conditions),
     coming_walks: latest_first(scenario.walks.map(walk => walk.start())),
     coming_postings: latest_first(scenario.postings.map(posting => posting.time)),
@@ -61,8 +63,8 @@ fn World.step(edit self, now: Second, scenario: Scenario) {
   for _, phone in @phones { @radio.broadcast(phone.beacon()) }
   @deliver()
 
-  for id, phone in @phones {
-    if phone.next_handover() is some(handover) { @radio.send(id, handover.to, handover.notice) }
+  for id, edit phone in @phones {
+    if phone.hand_over() is some(handover) { @radio.send(id, handover.to, handover.notice) }
   }
 
   @deliver()
@@ -75,7 +77,7 @@ fn World.move_walkers(edit self, walks: [Walk]) {
   }
 
   while @coming_walks.last() is some(index) and walks[index].position(@now) is some(position) {
-    @phones[PhoneId(index)] = Phone.new(PhoneId(index), @capacity, @now, position)
+    @phones[PhoneId(index)] = Phone.new(PhoneId(index), @capacity, @max_delay, @now, position)
     _ = @coming_walks.pop()
   }
 }

@@ -195,8 +195,9 @@ fn meet(edit phones: Map<PhoneId, Phone>, range: Int) -> List<Telling> {
     }
   }
 
+  choices = phones.keys().map(id => (id, phones[id].hand_over()))
   var told = List<Telling>()
-  for (from, choice) in phones.map((id, phone) => (id, phone.next_handover())) {
+  for (from, choice) in choices {
     handover = choice else continue
     if phones[handover.to].receive(handover.notice) is :news {
       told.push(Telling {
@@ -232,7 +233,7 @@ test "on a perfect radio, every copy that a phone chooses arrives, and no other"
   spare: Small,
 ) {
   (scenario, range) = (random_town(seed), each(1000, 4000))
-  expected = plain.run(scenario, spare + 1, (edit phones, now) => {
+  expected = plain.run(scenario, spare + 1, max_delay: 0, (edit phones, now) => {
     plain.post_due(edit phones, scenario, now, _ => {})
     meet(edit phones, range)
   })
