@@ -897,3 +897,71 @@ test "with a short delay, a passer-by is warned in time, and told of every offer
     }
   })
 }
+
+test "a party who walk at nearly one speed are all told in time" with scenarios {
+  map = "place a 0 0\nplace b 100 0\nplace c -200 0\nstreet b a c\n"
+  var people = "walk g at 10:00 speed 1 route a wait 1h\n"
+  for n in 0..24 {
+    people.add("walk v{n} at 10:05:0{n % 3} speed 1.{38 + n % 8} route b c\n")
+  }
+
+  notices = "notice door by g at 10:00 home a radius 100 lifetime 1h says Closed\n"
+  sections = """
+    door: Closed
+    Posted by g at 10:00:00, for 100 m around a, until 11:00:00.
+    Died out at 11:00:00, when its lifetime ended.
+    24 visitors: 24 in time, 0 too late, 0 never told.
+
+    walker  entered   told      by   at home point  result
+    v0      10:05:00  10:06:06  v3   10:06:13       in time
+    v3      10:05:00  10:06:04  v21  10:06:11       in time
+    v6      10:05:00  10:06:08  v1   10:06:10       in time
+    v9      10:05:00  10:06:06  v11  10:06:12       in time
+    v12     10:05:00  10:06:04  g    10:06:11       in time
+    v15     10:05:00  10:06:09  g    10:06:09       in time
+    v18     10:05:00  10:06:05  g    10:06:12       in time
+    v21     10:05:00  10:06:03  g    10:06:10       in time
+    v1      10:05:01  10:06:06  g    10:06:13       in time
+    v4      10:05:01  10:06:08  g    10:06:12       in time
+    v7      10:05:01  10:06:09  v12  10:06:10       in time
+    v10     10:05:01  10:06:07  v18  10:06:13       in time
+    v13     10:05:01  10:06:06  v12  10:06:11       in time
+    v16     10:05:01  10:06:06  v18  10:06:14       in time
+    v19     10:05:01  10:06:07  v3   10:06:12       in time
+    v22     10:05:01  10:06:06  v21  10:06:11       in time
+    v2      10:05:02  10:06:08  v3   10:06:14       in time
+    v5      10:05:02  10:06:05  v12  10:06:12       in time
+    v8      10:05:02  10:06:08  v0   10:06:15       in time
+    v11     10:05:02  10:06:05  v3   10:06:13       in time
+    v14     10:05:02  10:06:05  v21  10:06:12       in time
+    v17     10:05:02  10:06:07  g    10:06:14       in time
+    v20     10:05:02  10:06:07  v14  10:06:13       in time
+    v23     10:05:02  10:06:07  v0   10:06:11       in time
+    """
+  expected = CommandResult { stdout: "{sections}\n" }
+  expect_result(map, people, notices, "--loss 0 --range 10", expected)
+}
+
+test "a stay of just nine tenths of the longest is tied with it" with scenarios {
+  map = "place a 0 0\nplace b 700 0\nstreet a b\n"
+  people = """
+    walk g at 10:00 speed 1 route a wait 1h
+    walk near at 10:00:01 speed 1 route a b
+    walk far at 10:00 speed 1 route a b
+    walk sits at 10:00 speed 1 route a wait 1h
+    """
+  notices = "notice door by g at 10:01:02 home a radius 600 lifetime 30m says Closed\n"
+  sections = """
+    door: Closed
+    Posted by g at 10:01:02, for 600 m around a, until 10:31:02.
+    Died out at 10:31:02, when its lifetime ended.
+    3 visitors: 3 in time, 0 too late, 0 never told.
+
+    walker  entered   told      by  at home point  result
+    far     10:01:02  10:01:04  g   -              in time
+    sits    10:01:02  10:01:03  g   -              in time
+    near    10:01:02  10:01:02  g   -              in time
+    """
+  expected = CommandResult { stdout: "{sections}\n" }
+  expect_result(map, people, notices, "--loss 0 --range 100", expected)
+}
