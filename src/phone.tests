@@ -175,6 +175,20 @@ test "holders in a standing crowd don't all pick the same receiver" {
   expect picked.size >= 10
 }
 
+// In meters. At a meter a second, that leaves from 91 to 101 seconds in the area.
+type Lead = Int where 0 <= it <= 10
+
+test "holders spread over a walking party as well as over a standing crowd" (leads: [Lead; 20]) {
+  var picked = Set<PhoneId>()
+  for id in 0..20 {
+    var phone = phone_with([sample(1)], id: id)
+    for n, lead in leads { phone.hear(beacon_of(20 + n, meters: lead, speed: 1)) }
+    picked.add(phone.next_handover()?.to else panic("someone wants it"))
+  }
+
+  expect picked.size >= 10
+}
+
 test "a newer version takes the older one's place, and costs no other notice" {
   // The phone has left the area of the third notice, and the new version is common.
   others = (sample(1), sample(3, radius: 5))
@@ -308,7 +322,20 @@ test "an update isn't held back by an older version that's on its way" {
   expect send_next(edit phone) == version_of(sample(1), 2)
 }
 
-data Candidate { notice: Notice, receiver: Frozen<Beacon> }
+data Candidate { notice: Notice, receiver: Frozen<Beacon>, stay: Int }
+
+// Follows the receiver a second at a time, from where their beacon puts them by now.
+fn plain_stay(notice: Notice, receiver: Beacon, now: Second) -> Int {
+  (here, before) = (receiver.motion.position, receiver.motion.previous)
+  for stay in 0..600 {
+    age = now + stay - receiver.sent
+    point = Point { x: here.x + (here.x - before.x) * age, y: here.y + (here.y - before.y) * age }
+    is_inside = are_within(point, notice.area.home, notice.area.radius)
+    if not is_inside or now + stay == notice.expires { return stay }
+  }
+
+  600
+}
 
 // Every copy that the phone may send in this second.
 fn candidates_of(phone: Phone) -> List<Candidate> {
@@ -318,7 +345,9 @@ fn candidates_of(phone: Phone) -> List<Candidate> {
       are_inside = [phone.motion.position, receiver.motion.position].all(
         position => are_within(position, notice.area.home, notice.area.radius)
       )
-      if are_inside and receiver.wants(notice) { found.push(Candidate { notice, receiver }) }
+      if are_inside and receiver.wants(notice) {
+        found.push(Candidate { notice, receiver, stay: plain_stay(notice, receiver, phone.now) })
+      }
     }
   }
 
@@ -353,9 +382,14 @@ test "every phone chooses among its copies in the order that README.md gives" (s
       })
 
       prefer(edit left, option => option.notice.is_urgent)
-      expect left.any(
-        option => option.notice == chosen.notice and option.receiver.from == chosen.to
-      )
+      best = left.max_by(option => {
+        option.stay * 1_000_000 / (phone.neighbors.holders(option.notice) + 1)
+      }) else panic("some are left")
+
+      expect chosen.notice == best.notice
+
+      tied = left.filter(other => other.notice == best.notice and other.stay * 10 >= best.stay * 9)
+      expect chosen.to == tied.map(option => option.receiver.from).max_by(id => phone.lot(id))
 
       last_sent[(phone.id, chosen.to, chosen.notice.id, chosen.notice.version)] = phone.now
     },
