@@ -69,8 +69,10 @@ None.
 - A holder who is leaving counts in full until they're out of the area, and a full phone turns down
   a copy that only equals its worst in urgency and worth, even if that's the last copy.
 - Range is judged when a message is sent, so a delayed one can arrive after the phones have parted.
-- A neighbor whose late beacon was sent in the area, but who should have left by now, is the last
-  choice for a copy. They're still sent one if nobody else wants any, since they may have stopped.
+- A neighbor whose late beacon was sent in the area, but who should have left by now, has a likely
+  stay of 0. They can still be sent a copy, in the usual order, since they may have stopped.
+- A copy that's sent again is on its way afresh. That a copy is on its way to someone doesn't hold
+  back a newer version, or another phone's copy.
 - A visitor is anyone but that version's poster who is in the area in its section's seconds. Someone
   who's told stays told, even if their phone drops the notice.
 - Phones are looked at once a second. Someone who clips an area between two seconds isn't a visitor,

@@ -134,7 +134,13 @@ It chooses the copy to send in this order:
    last sent that version to that neighbor at most twice `--delay` seconds ago, lost or not. With no
    delay, none is.
 2. If any that remain are urgent, it sets aside the ordinary ones, whatever their worth.
-3. It picks the remaining copy that's worth most.
+3. It picks the notice of the remaining copy that's worth most. In a tie, that's the notice that it
+   has held longest, in any version.
+4. Among that notice's remaining receivers, all whose likely stay is at least nine tenths of the
+   longest count as tied. Each phone breaks that tie in a fixed order of its own.
+
+That spreads holders over a crowd, but they don't confer, so **holders can still pick the same
+receiver.**
 
 A copy's worth is the receiver's likely stay in the area, divided by one more than the number of
 nearby holders. The stay assumes that they have kept their speed and heading since their beacon was
@@ -186,7 +192,8 @@ Asking and sending:
 - It never repeats a copy that's on its way while it could send one that isn't. It notes each copy
   that it sends, and forgets none that's still on its way.
 - It never sends an ordinary copy while it could send an urgent one that isn't on its way.
-- Of the copies that it doesn't set aside, none is worth more than the one that it sends.
+- Of the copies that it doesn't set aside, it sends the notice of one that's worth most. The
+  receiver's likely stay is at least nine tenths of the longest among that notice's remaining ones.
 - A copy's worth and the likely stay are as described above. A copy is worth nothing to someone
   whose heading has taken them off the map.
 - The nearby holders are the phones heard in the last 30 seconds whose latest beacon had them in the
@@ -226,11 +233,14 @@ counting the distance already covered. Measuring streets, finding the way, carry
 between legs, starting afresh after a wait, and where the walker is in each second are only tested.
 
 **Also only tested:** the radio, the loop that drives the phones, reading the files, the report's
-text, and that ties between receivers are spread out. On random towns, with updates, withdrawals and
-urgent notices, tests check:
+text, how ties between notices are broken, and that ties between receivers are spread out. On random
+towns, with updates, withdrawals and urgent notices, tests check:
 - With lost and late messages, the spec's three rules against where the walkers really were, and
   each outcome against a record of the whole run. That includes that whoever is named under "by" had
   the notice and was in radio range, and who lost the last copy and how.
+- Each death and gap, against who held the version in its area after every move, post and message,
+  and that of several who drop it as it comes back, the one who set out first is named.
+- Each copy that a phone chooses, against the four steps above and a log of all that it has sent.
 - What every phone holds, and who is told by whom, second by second, against a plain loop over the
   same phones. That's done with no radio, and again over the real one with losses and delays.
 - With delays of up to 40 seconds, that no phone goes back, or loses a notice by a swap, and that no
@@ -240,6 +250,7 @@ urgent notices, tests check:
 - That the printed report reads back as the outcomes.
 
 Other random tests check:
+- That each statement is read, with its line number, whatever mix of line endings a file has.
 - That the radio delivers each copy once, unchanged and from its sender.
 - That a straight street takes as long whichever places are drawn or named, and that a walker is on
   their route, never ahead of their speed and at most a second behind it.

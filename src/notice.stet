@@ -42,7 +42,7 @@ pub fn Notice.worth(self, motion: Motion, now: Second, holders: Size) -> Worth {
   share(@useful_stay(motion, now), holders)
 }
 
-fn share(stay: Stay, holders: Size) -> Worth { stay * 1_000_000 / (holders + 1) }
+pub fn share(stay: Stay, holders: Size) -> Worth { stay * 1_000_000 / (holders + 1) }
 
 // A copy is never worth less for being scarcer, or for going to someone who'll stay longer.
 pub proof fn scarcity_and_stay_add_worth(stay: Stay, longer: Stay, holders: Size, fewer: Size) {
@@ -52,7 +52,7 @@ pub proof fn scarcity_and_stay_add_worth(stay: Stay, longer: Stay, holders: Size
 }
 
 // Staying on after the notice has expired is of no use to it.
-fn Notice.useful_stay(self, motion: Motion, now: Second) -> Stay {
+pub fn Notice.useful_stay(self, motion: Motion, now: Second) -> Stay {
   claim (result > 0) == @may_be_copied(motion.position, now)
 
   if @is_live(now) { min(@area.likely_stay(motion), @expires - now) } else { 0 }

@@ -1,10 +1,10 @@
 // The rules that each phone follows. A phone knows the time, its own position, what it hears on the
 // radio and how slow that can be. It doesn't know the map, or where its owner is going.
 import splitmix
-import ./geometry { Motion, Point }
+import ./geometry { Motion, Point, Stay }
 import ./memory { Capacity, Memory, drops_left_areas_first }
 import ./neighbors { Beacon, Neighbors, PhoneId }
-import ./notice { Notice, NoticeId, Second, Version, Worth }
+import ./notice { Notice, NoticeId, Second, Version, Worth, share }
 import ./outbox { Outbox, copy_id }
 
 pub type Phone {
@@ -150,7 +150,7 @@ pub fn Phone.hand_over(edit self) -> Handover? {
   handover
 }
 
-// Picks a copy that isn't on its way if it can, then an urgent one, and then the one worth most.
+// Picks the notice of the copy whose priority is highest, and one of the receivers who tie for it.
 fn Phone.next_handover(self) -> Handover? {
   spec receivers = @neighbors.in_contact(@now)
   claim (result is none) == every held in @memory.notices {
@@ -158,10 +158,17 @@ fn Phone.next_handover(self) -> Handover? {
   }
 
   claim if result is some(chosen) {
-    @memory.notices.has(chosen.notice) and any receiver in receivers {
+    @memory.notices.has(chosen.notice) and any best in receivers {
+      @could_give(chosen.notice, best)
+        and @is_unbeaten(@priority_of(chosen.notice, best), receivers)
+    }
+  }
+
+  claim if result is some(chosen) {
+    any receiver in receivers {
       receiver.from == chosen.to
         and @could_give(chosen.notice, receiver)
-        and @is_unbeaten(@priority_of(chosen.notice, receiver), receivers)
+        and @ties_for(chosen.notice, receiver, receivers)
     }
   }
 
@@ -198,14 +205,23 @@ type Priority = (Bool, Bool, Int)
 
 data Offer { to: PhoneId, priority: Priority }
 
-// The best receiver for one notice.
+// A neighbor who could be given a notice.
+data Taker { id: PhoneId, is_due: Bool, stay: Stay }
+
+// The priority of one notice's best copy, and who would be sent that notice.
 fn Phone.best_offer(self, notice: Notice, contacts: [Frozen<Beacon>]) -> Offer? {
   claim (result is none) == every contact in contacts { not @could_give(notice, contact) }
   claim if result is some(offer) {
     any receiver in contacts {
       receiver.from == offer.to
         and @could_give(notice, receiver)
-        and offer.priority == @priority_of(notice, receiver)
+        and @ties_for(notice, receiver, contacts)
+    }
+  }
+
+  claim if result is some(offer) {
+    any best in contacts {
+      @could_give(notice, best) and offer.priority == @priority_of(notice, best)
     }
   }
 
@@ -216,19 +232,25 @@ fn Phone.best_offer(self, notice: Notice, contacts: [Frozen<Beacon>]) -> Offer? 
   }
 
   if not notice.may_be_copied(@motion.position, @now) { return none }
-  takers = contacts.filter(contact => {
-    contact.wants(notice) and notice.area.contains(contact.motion.position)
-  })
+  takers = contacts
+    .filter(contact => contact.wants(notice) and notice.area.contains(contact.motion.position))
+    .map(contact => Taker {
+      id: contact.from,
+      is_due: @is_due(notice, contact.from),
+      stay: @likely_stay(notice, contact),
+    })
 
-  if takers.is_empty() { return none }
+  best = try takers.max_by(taker => (taker.is_due, taker.stay))
+  tied = takers.filter(taker => taker.is_due == best.is_due and taker.stay * 10 >= best.stay * 9)
+  chosen = tied.max_by(taker => @lot(taker.id)) else panic("the best ties with itself")
+  prove every contact in contacts {
+    if @is_due(notice, contact.from) == chosen.is_due and @stay_of(notice, contact) == chosen.stay {
+      @ties_for(notice, contact, contacts)
+    }
+  }
 
-  holders = @neighbors.holders(notice)
-  best = try takers.max_by(taker => {
-    (@is_due(notice, taker.from), @worth_of_giving(notice, taker, holders), @lot(taker.from))
-  })
-
-  worth = @worth_of_giving(notice, best, holders)
-  Offer { to: best.from, priority: (@is_due(notice, best.from), notice.is_urgent, worth) }
+  worth = share(best.stay, @neighbors.holders(notice))
+  Offer { to: chosen.id, priority: (best.is_due, notice.is_urgent, worth) }
 }
 
 // A copy is due unless it's on its way.
@@ -237,13 +259,15 @@ fn Phone.is_due(self, notice: Notice, to: PhoneId) -> Bool {
 }
 
 // A beacon may have been slow, so the stay is counted from where it puts the receiver by now.
-fn Phone.worth_of_giving(self, notice: Notice, receiver: Beacon, holders: Size) -> Worth {
+fn Phone.likely_stay(self, notice: Notice, receiver: Beacon) -> Stay {
+  claim result == @stay_of(notice, receiver)
+
   by_now = receiver.motion.after(@now - receiver.sent) else return 0
-  notice.worth(by_now, @now, holders)
+  notice.useful_stay(by_now, @now)
 }
 
-// Breaks ties differently on each phone. Otherwise every holder in a standing crowd would pick the
-// same receiver, and the crowd would be told one person at a time.
+// Breaks ties differently on each phone. Otherwise every holder in a crowd would pick the same
+// receiver, and the crowd would be told one person at a time.
 fn Phone.lot(self, receiver: PhoneId) -> u64 {
   splitmix.mix(splitmix.mix(u64.wrap(Int(@id))) ^ u64.wrap(Int(receiver)))
 }
@@ -259,6 +283,24 @@ spec fn Phone.could_give(self, notice: Notice, receiver: Beacon) -> Bool {
 spec fn Phone.worth_to(self, notice: Notice, receiver: Beacon) -> Int {
   by_now = receiver.motion.after(@now - receiver.sent) else return 0
   notice.worth(by_now, @now, @neighbors.holders(notice))
+}
+
+spec fn Phone.stay_of(self, notice: Notice, receiver: Beacon) -> Int {
+  by_now = receiver.motion.after(@now - receiver.sent) else return 0
+  min(notice.area.likely_stay(by_now), max(notice.expires - @now, 0))
+}
+
+// They aren't set aside, and will stay at least nine tenths as long as any other who isn't.
+spec fn Phone.ties_for(self, notice: Notice, receiver: Beacon, contacts: [Frozen<Beacon>]) -> Bool {
+  every other in contacts {
+    if @could_give(notice, other) {
+      if @is_due(notice, receiver.from) == @is_due(notice, other.from) {
+        10 * @stay_of(notice, receiver) >= 9 * @stay_of(notice, other)
+      } else {
+        @is_due(notice, receiver.from)
+      }
+    }
+  }
 }
 
 spec fn Phone.priority_of(self, notice: Notice, receiver: Beacon) -> Priority {
