@@ -342,6 +342,13 @@ test "a notice lives until the last second when a phone has it in its area, howe
   }
 }
 
+test "a late copy brings a notice back, though it's pushed out in the same second" {
+  (scenario, conditions) = (random_town(3599), Conditions { range, max_delay: 2, seed: 3599 })
+  holders = holders_of(scenario, 3, conditions)
+  expect not holders.has((1, 117)) and holders[(1, 118)].keys() == [3]
+  expect simulate(scenario, 3, conditions)[1].presence == lost(118, 3, :dropped)
+}
+
 // Whether the walker had the notice at the point in that second when copies are sent.
 fn Record.could_send(
   self,
@@ -398,11 +405,19 @@ test "whoever is named as losing the last copy had it, and lost it in the way th
     :lost(last) = outcome.presence else continue
     (posting, holder) = (scenario.postings[id], Int(last.holder))
     (area, walk) = (posting.notice.area, scenario.walks[holder])
+    had_it = List.filled_by(scenario.walks.size, walker => {
+      record.held.has((id, walker, last.time - 1))
+        and are_within(scenario.walks[walker].position(last.time - 1), area.home, area.radius)
+    })
+
     if last.time == posting.time {
       expect holder == posting.poster
+    } else if had_it.has(true) {
+      expect had_it[holder]
     } else {
-      expect record.held.has((id, holder, last.time - 1))
-      expect are_within(walk.position(last.time - 1), area.home, area.radius)
+      // It was missing, and came back for part of this second.
+      expect last.cause is :dropped
+      expect holders_of(scenario, spare + 1, conditions)[(id, last.time)].has(holder)
     }
 
     is_inside = are_within(walk.position(last.time), area.home, area.radius)
