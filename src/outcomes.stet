@@ -149,7 +149,7 @@ fn Outcome.observe(edit self, posting: Posting, walks: [Walk], world: World) {
   }
 
   (id, area) = (posting.notice.id, posting.notice.area)
-  var holder: PhoneId? = none
+  var holder: PhoneId? = none, dropper: PhoneId? = none
   for walker, phone in world.phones {
     if not area.contains(phone.motion.position) { continue }
 
@@ -161,6 +161,11 @@ fn Outcome.observe(edit self, posting: Posting, walks: [Walk], world: World) {
       if holder is none and version == posting.notice.version { holder = walker }
       if version < posting.notice.version { @older_last_held = world.now }
     }
+
+    has_dropped =
+      phone.dropped.any(gone => gone.id == id and gone.version == posting.notice.version)
+    prove dropped_inside(phone, posting.notice) == has_dropped
+    if dropper is none and has_dropped { dropper = walker }
 
     if Int(walker) == posting.poster or @visits.has(walker) { continue }
 
@@ -175,26 +180,11 @@ fn Outcome.observe(edit self, posting: Posting, walks: [Walk], world: World) {
   } else if @presence is :held_by(last) {
     cause = cause_of_loss(world.phones.get(last), posting.notice)
     @presence = :lost(Loss { time: world.now, holder: last, cause })
-  } else if @presence is :lost(loss) and first_dropper(world, posting.notice) is some(walker) {
+  } else if @presence is :lost(loss) and dropper is some(walker) {
     // It came back, but didn't last to the end of the second.
     @gap_seconds += world.now - loss.time
     @presence = :lost(Loss { time: world.now, holder: walker, cause: :dropped })
   }
-}
-
-// Of those who dropped this version inside its area in this second, the one who set out first.
-fn first_dropper(world: World, notice: Notice) -> PhoneId? {
-  claim match result {
-    some(named) => world.phones.get(named) is some(its) and dropped_inside(its, notice)
-    none => every _, each in world.phones { not dropped_inside(each, notice) }
-  }
-
-  for walker, phone in world.phones {
-    has_dropped = phone.dropped.any(gone => gone.id == notice.id and gone.version == notice.version)
-    if has_dropped and notice.area.contains(phone.motion.position) { return walker }
-  }
-
-  none
 }
 
 spec fn dropped_inside(phone: Phone, notice: Notice) -> Bool {
