@@ -14,7 +14,7 @@ None.
    and how long the receiver is likely to stay, in the order that README.md gives.
 6. The report is true: nobody is listed as told who wasn't, nobody who was in the area at a
    whole second is left out, and a notice is never said to have died before a second in which a
-   phone held it inside its area.
+   phone held it inside its area. For each version, that covers the seconds of its own section.
 7. Adding places along a straight street, or naming on a route the places that it already passes,
    never changes how long a walk takes, apart from the rounding of lengths to centimeters.
 8. In every second a walker is on their route, never ahead of where their speed would have them,

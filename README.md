@@ -200,8 +200,8 @@ Asking and sending:
   area, holding that version or a later one.
 
 These proofs stop at the phone, which trusts all that a copy or a beacon says. They don't show that
-it's given its true position, that what it sends arrives unchanged, or that people walk on as
-predicted.
+it's given its true position and the radio's delay, that what it sends arrives unchanged, or that
+people walk on as predicted.
 
 **Proved of each update or withdrawal** that's accepted from the file:
 - It has the area, the expiry and the urgency of the version that it follows, and the next number.
@@ -225,7 +225,8 @@ withdrawal are only tested.
 It's also proved that a visitor's result (in time, too late, never told or misled) follows from
 three times: when they were told this version, when they were first told an older one, and when they
 reached the home point. Finding those times, who told them and how long a notice was missing is only
-tested. So is checking each version in just the seconds of its section.
+tested. So are choosing whom to name of several last holders, and checking each version in just the
+seconds of its section.
 
 **Proved of each leg of a route** that's accepted, from one named place to the next: the walker
 reaches its places in order, never sooner than their speed allows and less than a second later,
