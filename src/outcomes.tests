@@ -248,16 +248,16 @@ test "the outcomes match a record of the whole run" (
   scenario = random_town(seed)
   conditions = Conditions { range, loss, max_delay, seed }
   record = record_of(scenario, spare + 1, conditions)
+  holders = holders_of(scenario, spare + 1, conditions)
   for id, outcome in simulate(scenario, spare + 1, conditions) {
     posting = scenario.postings[id]
     (area, until) = (posting.notice.area, next_time(scenario, posting) else posting.notice.expires)
     lifetime = List.filled_by(until - posting.time, age => posting.time + age)
     older =
       List.filled_by(posting.notice.version - 1, n => index_of(scenario, posting.notice.id, n + 1))
-    var present = Set<Int>(), stale = List<Int>()
+    var stale = List<Int>()
     for walker, walk in scenario.walks {
       inside = lifetime.filter(now => walk.position(now) is some(point) and area.contains(point))
-      present.extend(inside.filter(now => record.held.has((id, walker, now))))
       stale.extend(inside.filter(now => older.any(other => record.held.has((other, walker, now)))))
 
       visit = outcome.visits.get(PhoneId(walker))
@@ -281,10 +281,7 @@ test "the outcomes match a record of the whole run" (
     }
 
     expect outcome.older_last_held == stale.max()
-
-    end = (present.keys().max() else posting.time - 1) + 1
-    expect end == if outcome.presence is :lost(last) { last.time } else { until }
-    expect outcome.gap_seconds == end - posting.time - present.size
+    expect_death_and_gaps(scenario, id, outcome, record, holders)
   }
 }
 
@@ -313,6 +310,31 @@ fn holders_of(
   holders
 }
 
+fn expect_death_and_gaps(
+  scenario: Scenario,
+  id: Size,
+  outcome: Outcome,
+  record: Record,
+  holders: Map<(Int, Int), Set<Int>>,
+) {
+  posting = scenario.postings[id]
+  until = next_time(scenario, posting) else posting.notice.expires
+  section = List.filled_by(until - posting.time, age => posting.time + age)
+  seen = section.filter(now => holders.has((id, now)))
+  lasted = seen.filter(now => holders[(id, now)].any(walker => record.held.has((id, walker, now))))
+
+  // It dies in the last second that it's seen, or in the next if it lasted to the end of that.
+  last_seen = seen.last() else panic("its poster had it")
+  end = if lasted.has(last_seen) { last_seen + 1 } else { last_seen }
+  expect end == if outcome.presence is :lost(last) { last.time } else { until }
+  expect outcome.gap_seconds == end - posting.time - lasted.size
+
+  if end > posting.time and not lasted.has(end - 1) {
+    by_start = holders[(id, end)].keys().sorted_by(n => (scenario.walks[n].start(), n))
+    expect outcome.presence == lost(end, by_start[0], :dropped)
+  }
+}
+
 test "a notice lives until the last second when a phone has it in its area, however briefly" (
   seed: Int,
   max_delay: Small,
@@ -322,23 +344,7 @@ test "a notice lives until the last second when a phone has it in its area, howe
   record = record_of(scenario, capacity, conditions)
   holders = holders_of(scenario, capacity, conditions)
   for id, outcome in simulate(scenario, capacity, conditions) {
-    posting = scenario.postings[id]
-    until = next_time(scenario, posting) else posting.notice.expires
-    section = List.filled_by(until - posting.time, age => posting.time + age)
-    seen = section.filter(now => holders.has((id, now)))
-    lasted =
-      seen.filter(now => holders[(id, now)].any(walker => record.held.has((id, walker, now))))
-
-    // It dies in the last second that it's seen, or in the next if it lasted to the end of that.
-    last_seen = seen.last() else panic("its poster had it")
-    end = if lasted.has(last_seen) { last_seen + 1 } else { last_seen }
-    expect end == if outcome.presence is :lost(last) { last.time } else { until }
-    expect outcome.gap_seconds == end - posting.time - lasted.size
-
-    if end > posting.time and not lasted.has(end - 1) {
-      by_start = holders[(id, end)].keys().sorted_by(n => (scenario.walks[n].start(), n))
-      expect outcome.presence == lost(end, by_start[0], :dropped)
-    }
+    expect_death_and_gaps(scenario, id, outcome, record, holders)
   }
 }
 
@@ -347,6 +353,18 @@ test "a late copy brings a notice back, though it's pushed out in the same secon
   holders = holders_of(scenario, 3, conditions)
   expect not holders.has((1, 117)) and holders[(1, 118)].keys() == [3]
   expect simulate(scenario, 3, conditions)[1].presence == lost(118, 3, :dropped)
+}
+
+test "on a very poor radio, a notice that's been missing since 113 is back for a moment at 122" {
+  (scenario, conditions) = (random_town(14), Conditions { range, loss: 66, max_delay: 1, seed: 14 })
+  (record, holders) = (record_of(scenario, 1, conditions), holders_of(scenario, 1, conditions))
+  outcomes = simulate(scenario, 1, conditions)
+  expect outcomes.any(
+    each => each.presence is :lost(last) and last.time == 122 and each.gap_seconds == 9
+  )
+  for id, outcome in outcomes {
+    expect_death_and_gaps(scenario, id, outcome, record, holders)
+  }
 }
 
 // Whether the walker had the notice at the point in that second when copies are sent.
