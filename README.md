@@ -219,8 +219,8 @@ withdrawal are only tested.
 - Everyone there but the version's poster is listed as a visitor, from the first second that they're
   found there. The check adds nobody else, takes nobody off, and marks nobody as told.
 - When the last copy is lost, the walker who's named had it at the check before. The cause given is
-  that their walk is over, or else that they're outside the area, or else that they dropped it. If it
-  was already missing, the loss only moves to someone who dropped it in the area in this second.
+  that their walk is over, or else that they're outside the area, or else that they dropped it. If
+  it was already missing, the loss only moves to someone who dropped it in the area in this second.
 
 It's also proved that a visitor's result (in time, too late, never told or misled) follows from
 three times: when they were told this version, when they were first told an older one, and when they

@@ -162,10 +162,7 @@ fn Outcome.observe(edit self, posting: Posting, walks: [Walk], world: World) {
       if version < posting.notice.version { @older_last_held = world.now }
     }
 
-    has_dropped =
-      phone.dropped.any(gone => gone.id == id and gone.version == posting.notice.version)
-    prove dropped_inside(phone, posting.notice) == has_dropped
-    if dropper is none and has_dropped { dropper = walker }
+    if dropper is none and has_dropped(phone, posting.notice) { dropper = walker }
 
     if Int(walker) == posting.poster or @visits.has(walker) { continue }
 
@@ -185,6 +182,13 @@ fn Outcome.observe(edit self, posting: Posting, walks: [Walk], world: World) {
     @gap_seconds += world.now - loss.time
     @presence = :lost(Loss { time: world.now, holder: walker, cause: :dropped })
   }
+}
+
+// Whether the phone dropped this very version in this second.
+fn has_dropped(phone: Phone, notice: Notice) -> Bool {
+  claim if notice.area.contains(phone.motion.position) { result == dropped_inside(phone, notice) }
+
+  phone.dropped.any(gone => gone.id == notice.id and gone.version == notice.version)
 }
 
 spec fn dropped_inside(phone: Phone, notice: Notice) -> Bool {
