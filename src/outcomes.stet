@@ -151,6 +151,15 @@ fn Outcome.observe(edit self, posting: Posting, walks: [Walk], world: World) {
   (id, area) = (posting.notice.id, posting.notice.area)
   var holder: PhoneId? = none, dropper: PhoneId? = none
   for walker, phone in world.phones {
+    invariant every person: PhoneId {
+      @visits.has(person)
+        == ((old @visits).has(person)
+          or (Int(person) != posting.poster
+            and not _rest.has(person)
+            and world.phones.get(person) is some(its)
+            and area.contains(its.motion.position)))
+    }
+
     if not area.contains(phone.motion.position) { continue }
 
     // A phone has only one version, so that one settles both questions.
