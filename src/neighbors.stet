@@ -65,7 +65,7 @@ pub fn Neighbors.forget_old(edit self, now: Second) {
   @latest.retain((_, heard) => now - heard.at <= remembered_for)
 }
 
-// The 30 seconds are from NOTES.md, so that the claim doesn't take its limit from the code.
+// The 30 seconds are from README.md, so that the claim doesn't take its limit from the code.
 pub spec fn Neighbors.kept_just_the_recent(self, before: Neighbors, now: Second) -> Bool {
   every id: PhoneId {
     if before.latest.get(id) is some(heard) and heard.at >= now - 30 {
