@@ -1,7 +1,5 @@
-import ./plain
-import ./radio { Conditions }
-import ./samples { at, beacon_of, ids, sample, urgent, version_of }
-import ./towns { are_within, random_town, restless_town }
+// The tests of what a phone sends and keeps are in phone/, and can use what's declared here.
+import ./samples { at, sample }
 
 fn phone_with(
   notices: [Notice],
@@ -14,384 +12,8 @@ fn phone_with(
   phone
 }
 
-test "a notice is news once" {
-  var phone = phone_with([])
-  expect phone.receive(sample(1)) == :news
-  expect phone.receive(sample(1)) == :already_known
-  expect phone.memory.notices == [sample(1)]
-}
-
-test "a copy is refused if the phone has just left the area, or the notice has just expired" {
-  var phone = phone_with([])
-  phone.tick(at(101))
-  expect phone.receive(sample(1)) == :refused
-  expect phone.receive(sample(2, home: 100, expires: 1)) == :refused
-  expect phone.memory.notices.is_empty() and phone.beacon().shown.is_empty()
-}
-
-test "a second copy that claims a later expiry doesn't extend the first" {
-  var phone = phone_with([sample(1, expires: 2)])
-  _ = phone.receive(sample(1, expires: 900))
-  phone.tick(at(0))
-  phone.tick(at(0))
-  expect phone.memory.notices.is_empty()
-}
-
 test "an expired notice is forgotten altogether" {
   var phone = phone_with([sample(1, expires: 1)])
   phone.tick(at(0))
   expect phone.beacon().held.is_empty() and phone.beacon().shown.is_empty()
-}
-
-test "a full phone gives up a notice whose area it has left, even for a common one" {
-  var phone = phone_with([sample(1), sample(2, radius: 5)], capacity: 2)
-  phone.tick(at(6))
-  for id in 1..9 { phone.hear(beacon_of(id, held: [3])) }
-  _ = phone.receive(sample(3))
-  expect ids(phone.memory.notices) == [1, 3]
-}
-
-test "a full phone keeps the scarcer notice, and tells its owner of both" (scarce: Bool) {
-  var phone = phone_with([sample(1)], capacity: 1)
-  phone.hear(beacon_of(5, held: [1, 2]))
-  phone.hear(beacon_of(6, held: [if scarce { 1 } else { 2 }]))
-  expect phone.receive(sample(2)) == :news
-  expect ids(phone.memory.notices) == [if scarce { 2 } else { 1 }]
-  expect phone.beacon().shown.size == 2 and not phone.beacon().has_room
-}
-
-test "a full phone drops its commonest notice, for a copy or for its owner's post" {
-  (common, is_posted) = (each(1, 2, 3), each(false, true))
-  var phone = phone_with([sample(1), sample(2), sample(3)], capacity: 3)
-  phone.hear(beacon_of(5, held: [common]))
-  if is_posted { phone.post(sample(4)) } else { _ = phone.receive(sample(4)) }
-  expect ids(phone.memory.notices) == [1, 2, 3, 4].filter(id => id != common)
-}
-
-test "a copy only has to be worth more than a full phone's worst notice" {
-  var phone = phone_with([sample(1), sample(2)], capacity: 2)
-  phone.hear(beacon_of(5, held: [2, 3]))
-  phone.hear(beacon_of(6, held: [2]))
-  _ = phone.receive(sample(3))
-  expect ids(phone.memory.notices) == [1, 3]
-}
-
-test "a full phone doesn't swap a notice for one that's worth the same" {
-  var phone = phone_with([sample(1, expires: 900)], capacity: 1)
-  expect phone.receive(sample(2, expires: each(800, 900, 1000))) == :news
-  expect ids(phone.memory.notices) == [1]
-}
-
-test "a full phone keeps the notice whose area it will be in for longer" {
-  var phone = phone_with([sample(1, home: -80)], capacity: 1)
-  phone.tick(at(1))
-  _ = phone.receive(sample(2, home: 80))
-  _ = phone.receive(sample(3, home: 0))
-  expect ids(phone.memory.notices) == [2]
-}
-
-test "a full phone keeps what its owner posts, however short its life" {
-  expect ids(phone_with([sample(1), sample(2, expires: 1)], capacity: 1).memory.notices) == [2]
-}
-
-test "of two receivers, the one who's arriving gets the copy before the one who's leaving" {
-  var phone = phone_with([sample(1)])
-  phone.hear(beacon_of(5, meters: 10, speed: 1))
-  phone.hear(beacon_of(6, meters: 10, speed: -1))
-  expect phone.next_handover() == Handover { to: PhoneId(6), notice: sample(1) }
-}
-
-test "a receiver's stay is counted from now, and not from when a late beacon was sent" {
-  var phone = phone_with([sample(1)])
-  for _ in 0..20 { phone.tick(at(0)) }
-
-  // By now, the first is 10 m past the edge, and the second is 5 m short of it.
-  phone.hear(beacon_of(5, meters: 10, speed: 5, sent: 0))
-  phone.hear(beacon_of(6, meters: 15, speed: 5, sent: 4))
-  expect phone.next_handover() == Handover { to: PhoneId(6), notice: sample(1) }
-}
-
-test "of two notices, the scarcer is handed on first" {
-  common = each(1, 2)
-  var phone = phone_with([sample(1), sample(2)])
-  phone.hear(beacon_of(5, held: [common]))
-  phone.tick(at(0))
-  phone.hear(beacon_of(6))
-  expect phone.next_handover() == Handover { to: PhoneId(6), notice: sample(3 - common) }
-}
-
-test "a holder makes a notice less scarce for half a minute after it was heard" {
-  (seconds, kept) = each((30, 2), (31, 1))
-  var phone = phone_with([sample(1)], capacity: 1)
-  phone.hear(beacon_of(5, held: [1]))
-  for _ in 0..seconds { phone.tick(at(0)) }
-  _ = phone.receive(sample(2))
-  expect ids(phone.memory.notices) == [kept]
-}
-
-test "nothing is sent to a phone that's outside, has a copy, or wasn't heard in this second" {
-  var phone = phone_with([sample(1)])
-  phone.hear(beacon_of(5))
-  phone.tick(at(0))
-  phone.hear(beacon_of(6, meters: 101, speed: -1))
-  phone.hear(beacon_of(7, held: [1]))
-  expect phone.next_handover() is none
-}
-
-test "a phone is handed back a notice that it gave up, once it has room and not before" {
-  // The notice that pushed the first one out either expires, or has its area left.
-  (other, then) = each((sample(2, expires: 1), 0), (sample(2, radius: 5), 6))
-  var giver = phone_with([sample(1)])
-  var phone = phone_with([sample(1), other], capacity: 1, id: 5)
-  giver.hear(Frozen.of(phone.beacon()))
-  expect giver.next_handover() is none
-
-  giver.tick(at(0))
-  phone.tick(at(then))
-  giver.hear(Frozen.of(phone.beacon()))
-  expect giver.next_handover() == Handover { to: PhoneId(5), notice: sample(1) }
-  expect phone.receive(sample(1)) == :already_known
-  expect phone.memory.notices == [sample(1)]
-}
-
-test "a phone that has left the area hands nothing on until it's back" {
-  var phone = phone_with([sample(1)])
-  phone.tick(at(101))
-  phone.hear(beacon_of(5, meters: 99, sent: 1))
-  expect phone.next_handover() is none
-  phone.tick(at(100))
-  phone.hear(beacon_of(5, meters: 99, sent: 2))
-  expect phone.next_handover() == Handover { to: PhoneId(5), notice: sample(1) }
-}
-
-test "holders in a standing crowd don't all pick the same receiver" {
-  var picked = Set<PhoneId>()
-  for id in 0..20 {
-    var phone = phone_with([sample(1)], id: id)
-    for other in 20..40 { phone.hear(beacon_of(other)) }
-    picked.add(phone.next_handover()?.to else panic("someone wants it"))
-  }
-
-  expect picked.size >= 10
-}
-
-// In meters. At a meter a second, that leaves from 91 to 101 seconds in the area.
-type Lead = Int where 0 <= it <= 10
-
-test "holders spread over a walking party as well as over a standing crowd" (leads: [Lead; 20]) {
-  var picked = Set<PhoneId>()
-  for id in 0..20 {
-    var phone = phone_with([sample(1)], id: id)
-    for n, lead in leads { phone.hear(beacon_of(20 + n, meters: lead, speed: 1)) }
-    picked.add(phone.next_handover()?.to else panic("someone wants it"))
-  }
-
-  expect picked.size >= 10
-}
-
-test "a newer version takes the older one's place, and costs no other notice" {
-  // The phone has left the area of the third notice, and the new version is common.
-  others = (sample(1), sample(3, radius: 5))
-  var phone = phone_with([others.0, sample(2), others.1], capacity: each(3, 4))
-  phone.tick(at(6))
-  newer = version_of(sample(2), each(2, 5))
-  phone.hear(beacon_of(5, held: [2], version: newer.version))
-  if each(false, true) { phone.post(newer) } else { expect phone.receive(newer) == :news }
-  expect phone.memory.notices == [others.0, newer, others.1]
-  expect phone.receive(newer) == :already_known
-}
-
-test "a full phone that holds no version only keeps a newer one if it's worth more" {
-  var phone = phone_with([sample(1), sample(2)], capacity: 1)
-  expect phone.receive(version_of(sample(1), 2)) == :news
-  expect phone.memory.notices == [sample(2)]
-
-  phone.hear(beacon_of(5, held: [2]))
-  expect phone.receive(version_of(sample(1), 3)) == :news
-  expect phone.memory.notices == [version_of(sample(1), 3)]
-}
-
-test "a late copy of an older version is refused" {
-  var phone = phone_with([version_of(sample(1), 3)])
-  expect phone.receive(version_of(sample(1), each(1, 2))) == :refused
-  expect phone.memory.notices == [version_of(sample(1), 3)]
-}
-
-test "a phone that dropped a version takes it back, but never an older one" {
-  newer = version_of(sample(1), 2)
-  var phone = phone_with([newer, sample(2, expires: 1)], capacity: 1)
-  phone.tick(at(0))
-  expect not phone.beacon().wants(sample(1)) and phone.receive(sample(1)) == :refused
-  expect phone.memory.notices.is_empty()
-  expect phone.beacon().wants(newer) and phone.receive(newer) == :already_known
-  expect phone.memory.notices == [newer]
-}
-
-test "when two versions meet on full phones, only the newer is handed on" {
-  newer = version_of(sample(1), 2)
-  var ahead = phone_with([newer], capacity: 1), behind = phone_with([sample(1)], capacity: 1, id: 5)
-  ahead.hear(Frozen.of(behind.beacon()))
-  behind.hear(Frozen.of(ahead.beacon()))
-  expect ahead.next_handover() == Handover { to: PhoneId(5), notice: newer }
-  expect behind.next_handover() is none
-}
-
-test "a second copy that claims an earlier expiry doesn't let an older version back in" {
-  var phone = phone_with([version_of(sample(1), 2)])
-  _ = phone.receive(version_of(sample(1, expires: 1), 2))
-  phone.tick(at(0))
-  expect phone.receive(sample(1)) == :refused
-}
-
-test "a full phone keeps a common, brief urgent notice over a scarce one, whichever came first" {
-  (warning, offer) = (urgent(sample(1, expires: 5)), sample(2))
-  (first, second) = each((warning, offer), (offer, warning))
-  var phone = phone_with([first], capacity: 1)
-  phone.hear(beacon_of(5, held: [1]))
-  expect phone.receive(second) == :news
-  expect phone.memory.notices == [warning]
-}
-
-test "an ordinary copy has to be worth more than an ordinary notice, and not an urgent one" {
-  (expires, kept) = each((100, 2), (101, 3))
-  var phone = phone_with([urgent(sample(1, expires: 5)), sample(2, expires: 100)], capacity: 2)
-  expect phone.receive(sample(3, expires: expires)) == :news
-  expect ids(phone.memory.notices) == [1, kept]
-}
-
-test "an urgent copy only pushes out an urgent notice by being worth more" {
-  (expires, kept) = each((99, 1), (100, 1), (101, 2))
-  var phone = phone_with([urgent(sample(1, expires: 100))], capacity: 1)
-  expect phone.receive(urgent(sample(2, expires: expires))) == :news
-  expect ids(phone.memory.notices) == [kept]
-}
-
-test "an urgent notice whose area was left goes before an ordinary one whose area the phone is in" {
-  var phone = phone_with([sample(1), urgent(sample(2, radius: 5))], capacity: 2)
-  phone.tick(at(6))
-  next = each(sample(3), urgent(sample(3)))
-  if each(false, true) { phone.post(next) } else { _ = phone.receive(next) }
-  expect ids(phone.memory.notices) == [1, 3]
-}
-
-test "an urgent notice whose area was left is room for an ordinary copy, as the beacon says" {
-  var phone = phone_with([sample(1), urgent(sample(2, radius: 5))], capacity: 1)
-  phone.tick(at(6))
-  expect phone.beacon().wants(sample(1)) and phone.receive(sample(1)) == :already_known
-  expect phone.memory.notices == [sample(1)]
-}
-
-test "a full phone doesn't ask for an urgent notice that it gave up, but keeps one that comes" {
-  warning = urgent(sample(1))
-  var phone = phone_with([warning, sample(2)], capacity: 1)
-  expect phone.memory.notices == [sample(2)] and not phone.beacon().wants(warning)
-  expect phone.receive(warning) == :already_known
-  expect phone.memory.notices == [warning]
-}
-
-test "an urgent notice is handed on before a scarcer ordinary one" {
-  var phone = phone_with([urgent(sample(1)), sample(2)])
-  phone.hear(beacon_of(5, held: [1]))
-  phone.tick(at(0))
-  phone.hear(beacon_of(6))
-  expect phone.next_handover() == Handover { to: PhoneId(6), notice: urgent(sample(1)) }
-}
-
-// Begins the next second, in which the phone hears from one neighbor who has nothing.
-fn send_next(edit phone: Phone) -> Notice {
-  phone.tick(at(0))
-  phone.hear(beacon_of(5, sent: phone.now))
-  phone.hand_over()?.notice else panic("the neighbor wants them all")
-}
-
-test "a copy is on its way for twice the delay, and is only sent again sooner if all are" {
-  (max_delay, order) = each(
-    (0, [1, 1, 1, 1, 1, 1, 1, 1]),
-    (1, [1, 2, 3, 1, 2, 3, 1, 2]),
-    (2, [1, 2, 3, 1, 1, 1, 2, 3]),
-    (1_000_000_000, [1, 2, 3, 1, 1, 1, 1, 1]),
-  )
-  var phone = phone_with([sample(2), urgent(sample(1)), sample(3)], max_delay: max_delay)
-  for id in order { expect send_next(edit phone).id == NoticeId(id) }
-}
-
-test "an update isn't held back by an older version that's on its way" {
-  var phone = phone_with([sample(1), sample(2)], max_delay: 5)
-  expect send_next(edit phone) == sample(1)
-  phone.post(version_of(sample(1), 2))
-  expect send_next(edit phone) == version_of(sample(1), 2)
-}
-
-data Candidate { notice: Notice, receiver: Frozen<Beacon>, stay: Int }
-
-// Follows the receiver a second at a time, from where their beacon puts them by now.
-fn plain_stay(notice: Notice, receiver: Beacon, now: Second) -> Int {
-  (here, before) = (receiver.motion.position, receiver.motion.previous)
-  for stay in 0..600 {
-    age = now + stay - receiver.sent
-    point = Point { x: here.x + (here.x - before.x) * age, y: here.y + (here.y - before.y) * age }
-    is_inside = are_within(point, notice.area.home, notice.area.radius)
-    if not is_inside or now + stay == notice.expires { return stay }
-  }
-
-  600
-}
-
-// Every copy that the phone may send in this second.
-fn candidates_of(phone: Phone) -> List<Candidate> {
-  var found = List<Candidate>()
-  for notice in phone.memory.notices {
-    for receiver in phone.neighbors.in_contact(phone.now) {
-      are_inside = [phone.motion.position, receiver.motion.position].all(
-        position => are_within(position, notice.area.home, notice.area.radius)
-      )
-      if are_inside and receiver.wants(notice) {
-        found.push(Candidate { notice, receiver, stay: plain_stay(notice, receiver, phone.now) })
-      }
-    }
-  }
-
-  found
-}
-
-// Sets aside the others, unless that would leave none.
-fn prefer(edit left: List<Candidate>, is_preferred: fn(Candidate) -> Bool) {
-  if left.any(is_preferred) { left.retain(is_preferred) }
-}
-
-// The test keeps its own log of what was sent, and never forgets any of it.
-test "every phone chooses among its copies in the order that README.md gives" (seed: Int) {
-  scenario = if each(false, true) { restless_town(seed) } else { random_town(seed) }
-  delay = each(0, 1, 4)
-  conditions = Conditions { range: 3000, loss: 30, max_delay: delay, seed }
-  var last_sent = Map<(PhoneId, PhoneId, NoticeId, Int), Int>()
-  _ = plain.run_on_radio(
-    scenario,
-    4,
-    conditions,
-    _ => {},
-    (phone, choice) => {
-      var left = candidates_of(phone)
-      expect (choice is none) == left.is_empty()
-      chosen = choice else return
-
-      prefer(edit left, option => {
-        key = (phone.id, option.receiver.from, option.notice.id, option.notice.version)
-        sent = last_sent.get(key) else return true
-        phone.now - sent > 2 * delay
-      })
-
-      prefer(edit left, option => option.notice.is_urgent)
-      best = left.max_by(option => {
-        option.stay * 1_000_000 / (phone.neighbors.holders(option.notice) + 1)
-      }) else panic("some are left")
-
-      expect chosen.notice == best.notice
-
-      tied = left.filter(other => other.notice == best.notice and other.stay * 10 >= best.stay * 9)
-      expect chosen.to == tied.map(option => option.receiver.from).max_by(id => phone.lot(id))
-
-      last_sent[(phone.id, chosen.to, chosen.notice.id, chosen.notice.version)] = phone.now
-    },
-  )
 }
