@@ -131,7 +131,9 @@ test "an update isn't held back by an older version that's on its way" {
   expect send_next(edit phone) == version_of(sample(1), 2)
 }
 
-data Candidate { notice: Notice, receiver: Frozen<Beacon>, stay: Int }
+// The rest is a plain model of the choice. Its helpers are its own, so that a slip in the phone's
+// would show.
+data PlainCopy { notice: Notice, receiver: Frozen<Beacon>, stay: Int }
 
 // Follows the receiver a second at a time, from where their beacon puts them by now.
 fn plain_stay(notice: Notice, receiver: Beacon, now: Second) -> Int {
@@ -147,15 +149,15 @@ fn plain_stay(notice: Notice, receiver: Beacon, now: Second) -> Int {
 }
 
 // Every copy that the phone may send in this second.
-fn candidates_of(phone: Phone) -> List<Candidate> {
-  var found = List<Candidate>()
+fn plain_copies(phone: Phone) -> List<PlainCopy> {
+  var found = List<PlainCopy>()
   for notice in phone.memory.notices {
     for receiver in phone.neighbors.in_contact(phone.now) {
       are_inside = [phone.motion.position, receiver.motion.position].all(
         position => are_within(position, notice.area.home, notice.area.radius)
       )
       if are_inside and receiver.wants(notice) {
-        found.push(Candidate { notice, receiver, stay: plain_stay(notice, receiver, phone.now) })
+        found.push(PlainCopy { notice, receiver, stay: plain_stay(notice, receiver, phone.now) })
       }
     }
   }
@@ -164,7 +166,7 @@ fn candidates_of(phone: Phone) -> List<Candidate> {
 }
 
 // Sets aside the others, unless that would leave none.
-fn prefer(edit left: List<Candidate>, is_preferred: fn(Candidate) -> Bool) {
+fn narrow(edit left: List<PlainCopy>, is_preferred: fn(PlainCopy) -> Bool) {
   if left.any(is_preferred) { left.retain(is_preferred) }
 }
 
@@ -180,17 +182,17 @@ test "every phone chooses among its copies in the order that README.md gives" (s
     conditions,
     _ => {},
     (phone, choice) => {
-      var left = candidates_of(phone)
+      var left = plain_copies(phone)
       expect (choice is none) == left.is_empty()
       chosen = choice else return
 
-      prefer(edit left, option => {
+      narrow(edit left, option => {
         key = (phone.id, option.receiver.from, option.notice.id, option.notice.version)
         sent = last_sent.get(key) else return true
         phone.now - sent > 2 * delay
       })
 
-      prefer(edit left, option => option.notice.is_urgent)
+      narrow(edit left, option => option.notice.is_urgent)
       best = left.max_by(option => {
         option.stay * 1_000_000 / (phone.neighbors.holders(option.notice) + 1)
       }) else panic("some are left")
