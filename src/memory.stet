@@ -4,6 +4,11 @@ import ./notice { Notice, NoticeId, Second, Version, Worth }
 
 pub type Capacity = Int where it >= 1
 
+// How much a phone would rather keep a notice. Ranks are compared by urgency, and then by worth.
+pub data Rank { is_urgent: Bool, worth: Worth }
+
+pub Rank is Ordered
+
 pub type Memory { pub readonly capacity: Capacity, pub readonly notices: List<Notice> = [] }
   claim @notices.size <= @capacity
 
@@ -39,7 +44,7 @@ pub fn Memory.add(
   edit self,
   take notice: Notice,
   position: Point,
-  worth: fn(Notice) -> Worth,
+  rank: fn(Notice) -> Rank,
 ) -> Notice? {
   claim @notices.has(old notice)
   claim @notices.size == min(old @notices.size + 1, @capacity)
@@ -48,7 +53,7 @@ pub fn Memory.add(
   claim drops_left_areas_first(old @notices, @notices, position)
 
   is_full = @notices.size == @capacity
-  dropped = if is_full { @notices.remove(@first_to_drop(position, worth)) } else { none }
+  dropped = if is_full { @notices.remove(@first_to_drop(position, rank)) } else { none }
   @notices.push(notice)
   dropped
 }
@@ -68,12 +73,11 @@ pub spec fn drops_left_areas_first(before: [Notice], after: [Notice], position: 
   }
 }
 
-// A notice whose area the phone has left goes first, even if it's urgent. Next comes urgency, and
-// then worth. Among equals, the first to expire goes, since it has the least time to be of use.
-fn Memory.first_to_drop(self, position: Point, worth: fn(Notice) -> Worth) -> Size {
+// A notice whose area the phone has left goes first, even if it's urgent. Next comes the lowest
+// rank. Among equals, the first to expire goes, since it has the least time to be of use.
+fn Memory.first_to_drop(self, position: Point, rank: fn(Notice) -> Rank) -> Size {
   require not @notices.is_empty()
 
-  @notices.find_min_by(
-    held => (held.area.contains(position), held.is_urgent, worth(held), held.expires)
-  ) else panic("the list isn't empty")
+  @notices.find_min_by(held => (held.area.contains(position), rank(held), held.expires))
+    else panic("the list isn't empty")
 }

@@ -3,7 +3,10 @@ import ./samples { at, ids, sample, urgent }
 // Adds the notices in turn, at the road's zero point. A notice's worth is its id.
 fn holding(capacity: Capacity, notices: [Notice]) -> Memory {
   var memory = Memory.new(capacity)
-  for held in notices { _ = memory.add(held, at(0), each => Int(each.id)) }
+  for held in notices {
+    _ = memory.add(held, at(0), each => Rank { is_urgent: each.is_urgent, worth: Int(each.id) })
+  }
+
   memory
 }
 

@@ -5,7 +5,7 @@ part phone/keeping, phone/sending
 
 import splitmix
 import ./geometry { Motion, Point, Stay }
-import ./memory { Capacity, Memory, drops_left_areas_first }
+import ./memory { Capacity, Memory, Rank, drops_left_areas_first }
 import ./neighbors { Beacon, Neighbors, PhoneId }
 import ./notice { Notice, NoticeId, Second, Version, Worth, share }
 import ./outbox { Outbox, copy_id }

@@ -20,7 +20,8 @@ pub fn Phone.post(edit self, notice: Notice) {
   claim @noted_drops_since(old self)
   claim identical(self, Phone { ..old self, memory: @memory, dropped: @dropped, shown: @shown })
 
-  @take_in(notice, deserves_a_place: true)
+  @learn(notice)
+  if not @memory.has(notice.id) { @keep(notice) }
 }
 
 // The phone checks the place, the time and the version for itself, since the sender went by an
@@ -78,7 +79,8 @@ pub fn Phone.receive(edit self, notice: Notice) -> Receipt {
   if not notice.may_be_copied(@motion.position, @now) or @is_stale(notice) { return :refused }
 
   is_news = @is_news(notice)
-  @take_in(notice, @deserves_a_place(notice))
+  @learn(notice)
+  if not @memory.has(notice.id) and @deserves_a_place(notice) { @keep(notice) }
   if is_news { :news } else { :already_known }
 }
 
@@ -91,38 +93,48 @@ fn Phone.is_stale(self, notice: Notice) -> Bool {
   @shown.get(notice.id) is some(known) and notice.version < known.version
 }
 
-fn Phone.deserves_a_place(self, notice: Notice) -> Bool {
-  claim @memory.has(notice.id) or result == @should_keep(notice)
-
-  if @memory.has_room(@motion.position) { return true }
-  offered = @worth_here(notice)
-  @memory.notices.any(held => {
-    if held.is_urgent == notice.is_urgent { @worth_here(held) < offered } else { notice.is_urgent }
-  })
-}
-
-fn Phone.worth_here(self, notice: Notice) -> Worth {
-  notice.worth(@motion, @now, @neighbors.holders(notice))
-}
-
-// Tells the owner. A newer version takes the older one's place, and so needn't deserve its own.
-fn Phone.take_in(edit self, notice: Notice, deserves_a_place: Bool) {
+// Tells the owner of this version. If the phone holds an older one, this takes its place.
+fn Phone.learn(edit self, notice: Notice) {
   require @now < notice.expires
   proved require not @is_stale(notice)
 
-  if @memory.has(notice.id) {
-    if @is_news(notice) { @memory.swap_version(notice) }
-  } else if deserves_a_place {
-    pushed_out = @memory.add(notice, @motion.position, held => {
-      held.worth(@motion, @now, @neighbors.holders(held))
-    })
-
-    if pushed_out is some(gone) { @dropped.push(gone) }
-  }
+  if @memory.has(notice.id) and @is_news(notice) { @memory.swap_version(notice) }
 
   // No copy can make the phone forget a version sooner, or an older one could then get back in.
   expires = max(notice.expires, @shown.get(notice.id)?.expires else notice.expires)
   @shown[notice.id] = Known { version: notice.version, expires }
+}
+
+// Whether to keep a copy of a notice that the phone doesn't hold.
+fn Phone.deserves_a_place(self, notice: Notice) -> Bool {
+  claim @memory.has(notice.id) or result == @should_keep(notice)
+
+  if @memory.has_room(@motion.position) { return true }
+  offered = rank(notice, @motion, @now, @neighbors)
+  @memory.notices.any(held => {
+    // This only saves time, since a rank takes a count of the holders, which is slow in a crowd.
+    if held.is_urgent and not notice.is_urgent { return false }
+    rank(held, @motion, @now, @neighbors) < offered
+  })
+}
+
+// Adds a notice that the phone has just learned of. If it's full, it drops another.
+fn Phone.keep(edit self, notice: Notice) {
+  proved require @now < notice.expires, not @memory.has(notice.id)
+  proved require @shown.get(notice.id) is some(known)
+    and known.version == notice.version
+    and notice.expires <= known.expires
+  claim @memory.notices.has(notice)
+  claim gained_at_most(old @memory, @memory, notice, @motion.position)
+  claim (old self).gave_up_the_least(@memory) and @noted_drops_since(old self)
+
+  pushed_out = @memory.add(notice, @motion.position, held => rank(held, @motion, @now, @neighbors))
+  if pushed_out is some(gone) { @dropped.push(gone) }
+}
+
+// This takes a phone's fields, and not the phone, since `keep` calls it while editing the memory.
+fn rank(notice: Notice, motion: Motion, now: Second, nearby: Neighbors) -> Rank {
+  Rank { is_urgent: notice.is_urgent, worth: notice.worth(motion, now, nearby.holders(notice)) }
 }
 
 // The rest of this file is only for the claims. It says things again in its own terms, so that a
