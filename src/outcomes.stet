@@ -98,6 +98,7 @@ pub fn simulate(scenario: Scenario, capacity: Capacity, conditions: Conditions) 
   outcomes
 }
 
+// Brings the outcome up to date with how this second ended.
 fn Outcome.observe(edit self, posting: Posting, walks: [Walk], world: World) {
   // A version is missing exactly when no phone in its area has it.
   claim match @presence {
@@ -135,11 +136,7 @@ fn Outcome.observe(edit self, posting: Posting, walks: [Walk], world: World) {
 
   // The visitors are those who were before, and all in the area now but the poster.
   claim every person: PhoneId {
-    @visits.has(person)
-      == ((old @visits).has(person)
-        or (Int(person) != posting.poster
-          and world.phones.get(person) is some(its)
-          and posting.notice.area.contains(its.motion.position)))
+    @visits.has(person) == ((old @visits).has(person) or is_visiting(person, posting, world))
   }
 
   // Being in the area doesn't count as being told.
@@ -148,48 +145,106 @@ fn Outcome.observe(edit self, posting: Posting, walks: [Walk], world: World) {
     entry.entered == ((old @visits).get(person)?.entered else world.now)
   }
 
-  (id, area) = (posting.notice.id, posting.notice.area)
-  var holder: PhoneId? = none, dropper: PhoneId? = none
-  for walker, phone in world.phones {
-    invariant every person: PhoneId {
-      @visits.has(person)
-        == ((old @visits).has(person)
-          or (Int(person) != posting.poster
-            and not _rest.has(person)
-            and world.phones.get(person) is some(its)
-            and area.contains(its.motion.position)))
-    }
+  found = @survey(posting, world)
+  @add_visitors(found.newcomers, posting, walks, world.now)
+  if found.has_older { @older_last_held = world.now }
+  @track_last_copy(found, posting.notice, world)
+}
 
-    if not area.contains(phone.motion.position) { continue }
+// What's in a version's area at the end of a second. Where several phones would do, it names the
+// one that set out first.
+data Survey {
+  newcomers: List<PhoneId> = [],  // visitors who aren't listed yet
+  holder: PhoneId? = none,        // a phone that has this very version
+  dropper: PhoneId? = none,       // one that dropped it in this second
+  has_older: Bool = false,        // whether any has an older version
+}
 
-    // A phone has only one version, so that one settles both questions.
-    held = phone.memory.version_of(id)
-    prove holds(phone, posting.notice) == (held == posting.notice.version)
-    prove holds_older(phone, posting.notice) == (held is some(n) and n < posting.notice.version)
-    if held is some(version) {
-      if holder is none and version == posting.notice.version { holder = walker }
-      if version < posting.notice.version { @older_last_held = world.now }
-    }
-
-    if dropper is none and has_dropped(phone, posting.notice) { dropper = walker }
-
-    if Int(walker) == posting.poster or @visits.has(walker) { continue }
-
-    // Someone who was already standing at the home point has no trip to be saved.
-    reached_home = walks[Int(walker)].first_arrival(area.home, posting.time, posting.end())
-    @visits[walker] = Visit { entered: world.now, reached_home }
+// This only looks, and changes nothing. It makes just one pass, since a city has many phones.
+fn Outcome.survey(self, posting: Posting, world: World) -> Survey {
+  claim every person: PhoneId {
+    result.newcomers.has(person)
+      == (is_visiting(person, posting, world) and not @visits.has(person))
   }
 
-  if holder is some(walker) {
-    if @presence is :lost(loss) { @gap_seconds += world.now - loss.time }
-    @presence = :held_by(walker)
-  } else if @presence is :held_by(last) {
-    cause = cause_of_loss(world.phones.get(last), posting.notice)
-    @presence = :lost(Loss { time: world.now, holder: last, cause })
-  } else if @presence is :lost(loss) and dropper is some(walker) {
-    // It came back, but didn't last to the end of the second.
-    @gap_seconds += world.now - loss.time
-    @presence = :lost(Loss { time: world.now, holder: walker, cause: :dropped })
+  claim match result.holder {
+    some(named) => world.phones.get(named) is some(its) and holds(its, posting.notice)
+    none => every _, each in world.phones { not holds(each, posting.notice) }
+  }
+
+  claim match result.dropper {
+    some(named) => world.phones.get(named) is some(its) and dropped_inside(its, posting.notice)
+    none => every _, each in world.phones { not dropped_inside(each, posting.notice) }
+  }
+
+  claim result.has_older == any _, each in world.phones { holds_older(each, posting.notice) }
+
+  notice = posting.notice
+  var found = Survey {}
+  for walker, phone in world.phones {
+    invariant every person: PhoneId {
+      found.newcomers.has(person)
+        == (is_visiting(person, posting, world)
+          and not @visits.has(person)
+          and not _rest.has(person))
+    }
+
+    if not notice.area.contains(phone.motion.position) { continue }
+    if Int(walker) != posting.poster and not @visits.has(walker) { found.newcomers.push(walker) }
+    found.look_for_copies(notice, walker, phone)
+  }
+
+  found
+}
+
+fn Survey.look_for_copies(edit self, notice: Notice, walker: PhoneId, phone: Phone) {
+  // A phone has only one version, so that one settles both questions.
+  held = phone.memory.version_of(notice.id)
+  if @holder is none and held == notice.version { @holder = walker }
+  if held is some(version) and version < notice.version { @has_older = true }
+
+  if @dropper is none and has_dropped(phone, notice) { @dropper = walker }
+}
+
+fn Outcome.add_visitors(
+  edit self,
+  newcomers: [PhoneId],
+  posting: Posting,
+  walks: [Walk],
+  now: Second,
+) {
+  claim every person: PhoneId {
+    if newcomers.has(person) {
+      @visits.get(person) is some(entry) and entry.entered == now and entry.told is none
+    } else {
+      @visits.get(person) == (old @visits).get(person)
+    }
+  }
+
+  for walker in newcomers {
+    // Someone who was already standing at the home point has no trip to be saved.
+    home = posting.notice.area.home
+    reached_home = walks[Int(walker)].first_arrival(home, posting.time, posting.end())
+    @visits[walker] = Visit { entered: now, reached_home }
+  }
+}
+
+fn Outcome.track_last_copy(edit self, found: Survey, notice: Notice, world: World) {
+  last = match @presence {
+    :held_by(walker) => walker
+    :lost(loss) => {
+      // A missing version has come back, even if it didn't last to the end of the second.
+      walker = (found.holder else found.dropper) else return
+      @gap_seconds += world.now - loss.time
+      walker
+    }
+  }
+
+  @presence = if found.holder is some(walker) {
+    :held_by(walker)
+  } else {
+    cause = cause_of_loss(world.phones.get(last), notice)
+    :lost(Loss { time: world.now, holder: last, cause })
   }
 }
 
@@ -199,6 +254,19 @@ fn has_dropped(phone: Phone, notice: Notice) -> Bool {
 
   phone.dropped.any(gone => gone.id == notice.id and gone.version == notice.version)
 }
+
+fn cause_of_loss(last_holder: read Phone?, notice: Notice) -> Cause {
+  claim (result is :walk_ended) == (last_holder is none)
+
+  // A phone that has left is said to have carried the copy out, even if it then dropped it.
+  claim (result is :left_area)
+    == (last_holder is some(holder) and not notice.area.contains(holder.motion.position))
+
+  phone = last_holder else return :walk_ended
+  if notice.area.contains(phone.motion.position) { :dropped } else { :left_area }
+}
+
+// The rest of this file is only for the claims.
 
 spec fn dropped_inside(phone: Phone, notice: Notice) -> Bool {
   notice.area.contains(phone.motion.position)
@@ -215,13 +283,8 @@ spec fn holds_older(phone: Phone, notice: Notice) -> Bool {
     and any held in phone.memory.notices { held.id == notice.id and held.version < notice.version }
 }
 
-fn cause_of_loss(last_holder: read Phone?, notice: Notice) -> Cause {
-  claim (result is :walk_ended) == (last_holder is none)
-
-  // A phone that has left is said to have carried the copy out, even if it then dropped it.
-  claim (result is :left_area)
-    == (last_holder is some(holder) and not notice.area.contains(holder.motion.position))
-
-  phone = last_holder else return :walk_ended
-  if notice.area.contains(phone.motion.position) { :dropped } else { :left_area }
+spec fn is_visiting(person: PhoneId, posting: Posting, world: World) -> Bool {
+  Int(person) != posting.poster
+    and world.phones.get(person) is some(its)
+    and posting.notice.area.contains(its.motion.position)
 }
