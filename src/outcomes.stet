@@ -1,11 +1,11 @@
 // Watches a simulation from above, to learn who was told in time and when each notice died out.
 import ./memory { Capacity }
 import ./neighbors { PhoneId }
-import ./notice { Notice, NoticeId, Second, Version }
+import ./notice { Notice, NoticeId, Second }
 import ./phone { Phone }
 import ./postings { Posting }
 import ./radio { Conditions }
-import ./simulation { Scenario, World }
+import ./simulation { Scenario, Telling, World }
 import ./walks { Walk }
 
 // Someone other than a version's poster who was in its area before it was replaced or expired.
@@ -54,52 +54,66 @@ pub data Outcome {
   older_last_held: Second? = none,  // when a phone in the area last had an older version
 }
 
-// The first version of a notice that someone posted or was told. No later one is older.
-data FirstNews { version: Version, time: Second }
-
 // Runs the scenario, and returns an outcome for each of its postings.
 pub fn simulate(scenario: Scenario, capacity: Capacity, conditions: Conditions) -> List<Outcome> {
-  var outcomes = scenario.postings.map(each => Outcome { presence: :held_by(PhoneId(each.poster)) })
-  var current = Map<NoticeId, Size>()  // the latest posting of each live notice
-  var first_news = Map<(NoticeId, PhoneId), FirstNews>()
-  simulation.run(scenario, capacity, conditions, world => {
-    for index in world.posted {
-      posting = scenario.postings[index]
-      current[posting.notice.id] = index
-      news = FirstNews { version: posting.notice.version, time: world.now }
-      _ = first_news.get_or_insert((posting.notice.id, PhoneId(posting.poster)), news)
-    }
-
-    current.retain((_, index) => scenario.postings[index].notice.is_live(world.now))
-    for _, index in current {
-      outcomes[index].observe(scenario.postings[index], scenario.walks, world)
-    }
-
-    for telling in world.told {
-      news = FirstNews { version: telling.version, time: world.now }
-      _ = first_news.get_or_insert((telling.notice, telling.to), news)
-
-      // A version that has been replaced still travels, but its outcome is settled.
-      index = current[telling.notice]
-      if scenario.postings[index].notice.version != telling.version { continue }
-      edit visit = outcomes[index].visits.get(telling.to)
-        else panic("only visitors to a notice's area are told of it")
-      visit.told = Told { time: world.now, by: telling.from }
-    }
-  })
-
-  for index, posting in scenario.postings {
-    for walker, edit visit in outcomes[index].visits {
-      first = first_news.get((posting.notice.id, walker)) else continue
-      if first.version < posting.notice.version { visit.told_older = first.time }
-    }
+  var watcher = Watcher {
+    outcomes: scenario.postings.map(each => Outcome { presence: :held_by(PhoneId(each.poster)) }),
   }
 
-  outcomes
+  simulation.run(scenario, capacity, conditions, world => {
+    for index in world.posted { watcher.note_posting(index, scenario.postings[index]) }
+    watcher.observe_areas(scenario, world)
+    for telling in world.told { watcher.note_telling(telling, scenario, world.now) }
+  })
+
+  watcher.outcomes
 }
 
-// Brings the outcome up to date with how this second ended.
-fn Outcome.observe(edit self, posting: Posting, walks: [Walk], world: World) {
+// What's been learned so far in a run.
+type Watcher { outcomes: List<Outcome>, live: Map<NoticeId, LiveNotice> = Map() }
+
+data LiveNotice {
+  latest: Size,  // the index of its latest posting. The outcomes of the others are settled.
+  // when each walker first posted or was told any version
+  first_told: Map<PhoneId, Second> = Map(),
+}
+
+fn Watcher.note_posting(edit self, index: Size, posting: Posting) {
+  edit live = @live.get_or_insert(posting.notice.id, LiveNotice { latest: index })
+  live.latest = index
+  _ = live.first_told.get_or_insert(PhoneId(posting.poster), posting.time)
+}
+
+fn Watcher.observe_areas(edit self, scenario: Scenario, world: World) {
+  @live.retain((_, live) => scenario.postings[live.latest].notice.is_live(world.now))
+  for _, live in @live {
+    posting = scenario.postings[live.latest]
+    @outcomes[live.latest].observe(posting, scenario.walks, live.first_told, world)
+  }
+}
+
+fn Watcher.note_telling(edit self, telling: Telling, scenario: Scenario, now: Second) {
+  edit live = @live[telling.notice]
+  first_time = live.first_told.get_or_insert(telling.to, now)
+  edit visit = @outcomes[live.latest].visits.get(telling.to)
+    else panic("only visitors to a notice's area are told of it")
+
+  // A version that has been replaced still travels.
+  if telling.version < scenario.postings[live.latest].notice.version {
+    visit.told_older = first_time
+  } else {
+    visit.told = Told { time: now, by: telling.from }
+  }
+}
+
+// Brings the outcome up to date with how this second ended, apart from who was told in it.
+fn Outcome.observe(
+  edit self,
+  posting: Posting,
+  walks: [Walk],
+  first_told: Map<PhoneId, Second>,
+  world: World,
+) {
   // A version is missing exactly when no phone in its area has it.
   claim match @presence {
     :held_by(named) => world.phones.get(named) is some(its) and holds(its, posting.notice)
@@ -146,7 +160,7 @@ fn Outcome.observe(edit self, posting: Posting, walks: [Walk], world: World) {
   }
 
   found = @survey(posting, world)
-  @add_visitors(found.newcomers, posting, walks, world.now)
+  @add_visitors(found.newcomers, posting, walks, first_told, world.now)
   if found.has_older { @older_last_held = world.now }
   @track_last_copy(found, posting.notice, world)
 }
@@ -211,6 +225,7 @@ fn Outcome.add_visitors(
   newcomers: [PhoneId],
   posting: Posting,
   walks: [Walk],
+  first_told: Map<PhoneId, Second>,
   now: Second,
 ) {
   claim every person: PhoneId {
@@ -225,7 +240,9 @@ fn Outcome.add_visitors(
     // Someone who was already standing at the home point has no trip to be saved.
     home = posting.notice.area.home
     reached_home = walks[Int(walker)].first_arrival(home, posting.time, posting.end())
-    @visits[walker] = Visit { entered: now, reached_home }
+
+    // Only visitors are told this version, so all that a newcomer has been told is older.
+    @visits[walker] = Visit { entered: now, reached_home, told_older: first_told.get(walker) }
   }
 }
 
