@@ -16,6 +16,30 @@ fn with_tool(scene: fn()) {
   scenarios.run(main, autostart: false, files: files.map(x => (x.0, x.1.bytes)), scene)
 }
 
+// Runs the command once, on these three files.
+fn run_on(map: Str, people: Str, notices: Str, options: Str) -> CommandResult {
+  var ended = CommandResult {}
+  with_tool(() => {
+    write_file("map", map)
+    write_file("walks", people)
+    write_file("notices", notices)
+    ended = run_command("map walks notices {options}")
+  })
+
+  ended
+}
+
+// Expects the whole report, which is given without its last line feed.
+fn expect_report(map: Str, people: Str, notices: Str, options: Str, sections: Str) {
+  expect run_on(map, people, notices, options) == CommandResult { stdout: "{sections}\n" }
+}
+
+// The mistake is given as "FILE:LINE: reason".
+fn expect_mistake(map: Str, people: Str, notices: Str, mistake: Str) {
+  expect run_on(map, people, notices, "")
+    == CommandResult { exit_code: 1, stderr: "notices: {mistake}\n" }
+}
+
 fn printed(options: Str) -> Text { run_command("map walks notices {options}").stdout }
 
 test "the command prints the report" with scenarios {
@@ -112,33 +136,29 @@ test "a reader that goes away ends the tool with 141" with scenarios {
   })
 }
 
-// Expects the whole report on a notice that the guard posts at 10:00, with no messages lost.
-fn expect_report(map: Str, people: Str, area: Str, range: Str, stdout: Str) {
-  with_tool(() => {
-    write_file("map", map)
-    write_file("walks", people)
-    write_file("notices", "notice door by guard at 10:00 {area} lifetime 1h says {garden_door}")
-    expect run_command("map walks notices --loss 0 --range {range}")
-      == CommandResult { stdout: "door: {garden_door}\n{stdout}\n" }
-  })
-}
-
-const garden_door = "Use the garden door."
-
 test "a cyclist is told in time, however finely the street is drawn" with scenarios {
   map = each(straight_street(100, step: 100), "place p0 0 0\nplace p100 100 0\nstreet p0 p100")
   people = """
     walk guard at 10:00 speed 1 route p100 wait 30s
     walk cyclist at 10:00 speed 5 route p0 p100
     """
-  expect_report(map, people, "home p100 radius 50", range: "20", """
-    Posted by guard at 10:00:00, for 50 m around p100, until 11:00:00.
-    Died out early at 10:00:31, when guard finished walking with the last copy in the area.
-    1 visitor: 1 in time, 0 too late, 0 never told.
+  notices =
+    "notice door by guard at 10:00 home p100 radius 50 lifetime 1h says Use the garden door."
+  expect_report(
+    map,
+    people,
+    notices,
+    "--loss 0 --range 20",
+    """
+      door: Use the garden door.
+      Posted by guard at 10:00:00, for 50 m around p100, until 11:00:00.
+      Died out early at 10:00:31, when guard finished walking with the last copy in the area.
+      1 visitor: 1 in time, 0 too late, 0 never told.
 
-    walker   entered   told      by     at home point  result
-    cyclist  10:00:10  10:00:16  guard  10:00:20       in time
-    """)
+      walker   entered   told      by     at home point  result
+      cyclist  10:00:10  10:00:16  guard  10:00:20       in time
+      """,
+  )
 }
 
 test "naming the places on the way doesn't slow a walker" with scenarios {
@@ -147,15 +167,23 @@ test "naming the places on the way doesn't slow a walker" with scenarios {
     walk ana at 10:00 speed 2 route p0 p10
     walk bo at 10:01 speed 2 route {numbered_places(10)}
     """
-  expect_report(straight_street(10, step: 700), people, "home p10 radius 70", range: "0.5", """
-    Posted by guard at 10:00:00, for 70 m around p10, until 11:00:00.
-    Died out early at 10:02:01, when guard finished walking with the last copy in the area.
-    2 visitors: 2 in time, 0 too late, 0 never told.
+  notices = "notice door by guard at 10:00 home p10 radius 70 lifetime 1h says Use the garden door."
+  expect_report(
+    straight_street(10, step: 700),
+    people,
+    notices,
+    "--loss 0 --range 0.5",
+    """
+      door: Use the garden door.
+      Posted by guard at 10:00:00, for 70 m around p10, until 11:00:00.
+      Died out early at 10:02:01, when guard finished walking with the last copy in the area.
+      2 visitors: 2 in time, 0 too late, 0 never told.
 
-    walker  entered   told      by     at home point  result
-    ana     10:00:00  10:00:35  guard  10:00:35       in time
-    bo      10:01:00  10:01:35  guard  10:01:35       in time
-    """)
+      walker  entered   told      by     at home point  result
+      ana     10:00:00  10:00:35  guard  10:00:35       in time
+      bo      10:01:00  10:01:35  guard  10:01:35       in time
+      """,
+  )
 }
 
 test "the distance is taken from the end of the last wait" with scenarios {
@@ -163,14 +191,22 @@ test "the distance is taken from the end of the last wait" with scenarios {
     walk guard at 10:00 speed 1 route p3 wait 1m
     walk ana at 10:00 speed 2 route p0 p1 wait 10s p2 p3
     """
-  expect_report(straight_street(3, step: 700), people, "home p3 radius 7", range: "0.5", """
-    Posted by guard at 10:00:00, for 7 m around p3, until 11:00:00.
-    Died out early at 10:01:01, when guard finished walking with the last copy in the area.
-    1 visitor: 1 in time, 0 too late, 0 never told.
+  notices = "notice door by guard at 10:00 home p3 radius 7 lifetime 1h says Use the garden door."
+  expect_report(
+    straight_street(3, step: 700),
+    people,
+    notices,
+    "--loss 0 --range 0.5",
+    """
+      door: Use the garden door.
+      Posted by guard at 10:00:00, for 7 m around p3, until 11:00:00.
+      Died out early at 10:01:01, when guard finished walking with the last copy in the area.
+      1 visitor: 1 in time, 0 too late, 0 never told.
 
-    walker  entered   told      by     at home point  result
-    ana     10:00:18  10:00:21  guard  10:00:21       in time
-    """)
+      walker  entered   told      by     at home point  result
+      ana     10:00:18  10:00:21  guard  10:00:21       in time
+      """,
+  )
 }
 
 test "a home point that's passed within a second makes a walker late" with scenarios {
@@ -178,14 +214,22 @@ test "a home point that's passed within a second makes a walker late" with scena
     walk guard at 10:00 speed 1 route p20 wait 1m
     walk ana at 10:00 speed 1 route p0 p20
     """
-  expect_report(straight_street(20, step: 25), people, "home p6 radius 4", range: "1", """
-    Posted by guard at 10:00:00, for 4 m around p6, until 11:00:00.
-    Died out early at 10:01:01, when guard finished walking with the last copy in the area.
-    1 visitor: 0 in time, 1 too late, 0 never told.
+  notices = "notice door by guard at 10:00 home p6 radius 4 lifetime 1h says Use the garden door."
+  expect_report(
+    straight_street(20, step: 25),
+    people,
+    notices,
+    "--loss 0 --range 1",
+    """
+      door: Use the garden door.
+      Posted by guard at 10:00:00, for 4 m around p6, until 11:00:00.
+      Died out early at 10:01:01, when guard finished walking with the last copy in the area.
+      1 visitor: 0 in time, 1 too late, 0 never told.
 
-    walker  entered   told      by     at home point  result
-    ana     10:00:00  10:00:04  guard  10:00:02       too late
-    """)
+      walker  entered   told      by     at home point  result
+      ana     10:00:00  10:00:04  guard  10:00:02       too late
+      """,
+  )
 }
 
 test "a walker who reaches several places in a second is at the last of them" with scenarios {
@@ -201,14 +245,23 @@ test "a walker who reaches several places in a second is at the last of them" wi
     walk guard at 10:00 speed 1 route door wait 1m
     walk ana at 10:00 speed 2 route west north
     """
-  expect_report(map, people, "home door radius 0.25", range: "20", """
-    Posted by guard at 10:00:00, for 0.25 m around door, until 11:00:00.
-    Died out early at 10:01:01, when guard finished walking with the last copy in the area.
-    1 visitor: 1 in time, 0 too late, 0 never told.
+  notices =
+    "notice door by guard at 10:00 home door radius 0.25 lifetime 1h says Use the garden door."
+  expect_report(
+    map,
+    people,
+    notices,
+    "--loss 0 --range 20",
+    """
+      door: Use the garden door.
+      Posted by guard at 10:00:00, for 0.25 m around door, until 11:00:00.
+      Died out early at 10:01:01, when guard finished walking with the last copy in the area.
+      1 visitor: 1 in time, 0 too late, 0 never told.
 
-    walker  entered   told      by     at home point  result
-    ana     10:00:10  10:00:10  guard  10:00:10       in time
-    """)
+      walker  entered   told      by     at home point  result
+      ana     10:00:10  10:00:10  guard  10:00:10       in time
+      """,
+  )
 }
 
 test "nobody is late for a home that their walk only passes near" with scenarios {
@@ -217,38 +270,35 @@ test "nobody is late for a home that their walk only passes near" with scenarios
     walk guard at 10:00 speed 1 route east wait 1h
     walk ana at 10:00 speed 1 route west east
     """
-  expect_report(map, people, "home museum radius 150", range: "20", """
-    Posted by guard at 10:00:00, for 150 m around museum, until 11:00:00.
-    Died out at 11:00:00, when its lifetime ended.
-    1 visitor: 1 in time, 0 too late, 0 never told.
-
-    walker  entered   told      by     at home point  result
-    ana     10:00:00  10:03:00  guard  -              in time
-    """)
-}
-
-// Runs the command on one street, with the museum in the middle.
-fn expect_on_the_street(people: Str, notices: Str, options: Str, expected: CommandResult) {
-  map = """
-    place west -200 0
-    place gate -100 0
-    place cafe -50 0
-    place museum 0 0
-    place shop 50 0
-    place east 200 0
-    street west gate cafe museum shop east
+  notices =
+    "notice door by guard at 10:00 home museum radius 150 lifetime 1h says Use the garden door."
+  expect_report(
+    map,
+    people,
+    notices,
+    "--loss 0 --range 20",
     """
-  expect_result(map, people, notices, options, expected)
+      door: Use the garden door.
+      Posted by guard at 10:00:00, for 150 m around museum, until 11:00:00.
+      Died out at 11:00:00, when its lifetime ended.
+      1 visitor: 1 in time, 0 too late, 0 never told.
+
+      walker  entered   told      by     at home point  result
+      ana     10:00:00  10:03:00  guard  -              in time
+      """,
+  )
 }
 
-fn expect_result(map: Str, people: Str, notices: Str, options: Str, expected: CommandResult) {
-  with_tool(() => {
-    write_file("map", map)
-    write_file("walks", people)
-    write_file("notices", notices)
-    expect run_command("map walks notices {options}") == expected
-  })
-}
+// One street, with the museum in the middle.
+const museum_street = """
+  place west -200 0
+  place gate -100 0
+  place cafe -50 0
+  place museum 0 0
+  place shop 50 0
+  place east 200 0
+  street west gate cafe museum shop east
+  """
 
 test "an update has its own section, and spreads like a notice" with scenarios {
   people = """
@@ -278,7 +328,7 @@ test "an update has its own section, and spreads like a notice" with scenarios {
     ana     10:02:00  10:02:00  guard  -              in time
     bo      10:03:00  10:04:20  guard  10:04:40       in time
     """
-  expect_on_the_street(people, notices, "--loss 0", CommandResult { stdout: "{sections}\n" })
+  expect_report(museum_street, people, notices, "--loss 0", sections)
 }
 
 test "visitors are misled by a phone that missed the update" with scenarios {
@@ -315,7 +365,7 @@ test "visitors are misled by a phone that missed the update" with scenarios {
     dara    10:07:00  -         -      10:08:40       never told
     emil    10:09:00  10:09:00  clerk  10:09:50       in time
     """
-  expect_on_the_street(people, notices, "--loss 0", CommandResult { stdout: "{sections}\n" })
+  expect_report(museum_street, people, notices, "--loss 0", sections)
 }
 
 test "a notice that died out can be updated, and then withdrawn" with scenarios {
@@ -352,7 +402,7 @@ test "a notice that died out can be updated, and then withdrawn" with scenarios 
     walker  entered   told      by     at home point  result
     ana     10:04:30  10:05:10  clerk  10:05:20       in time
     """
-  expect_on_the_street(people, notices, "--loss 0", CommandResult { stdout: "{sections}\n" })
+  expect_report(museum_street, people, notices, "--loss 0", sections)
 }
 
 test "a full phone swaps in an update, and keeps its other notice" with scenarios {
@@ -393,9 +443,7 @@ test "a full phone swaps in an update, and keeps its other notice" with scenario
     ana     10:00:10  10:00:11  guard  10:00:10       too late
     bo      10:03:40  10:03:40  ana    10:03:50       in time
     """
-  expect_on_the_street(people, notices, "--loss 0 --capacity 2", CommandResult {
-    stdout: "{sections}\n",
-  })
+  expect_report(museum_street, people, notices, "--loss 0 --capacity 2", sections)
 }
 
 test "a phone that dropped a withdrawal doesn't take the notice back" with scenarios {
@@ -436,9 +484,7 @@ test "a phone that dropped a withdrawal doesn't take the notice back" with scena
     walker  entered   told  by  at home point  result
     guard   10:01:30  -     -   -              never told
     """
-  expect_on_the_street(people, notices, "--loss 0 --capacity 1", CommandResult {
-    stdout: "{sections}\n",
-  })
+  expect_report(museum_street, people, notices, "--loss 0 --capacity 1", sections)
 }
 
 test "a change that can't be posted is reported with its line" with scenarios {
@@ -446,7 +492,8 @@ test "a change that can't be posted is reported with its line" with scenarios {
     walk guard at 10:00 speed 1 route museum wait 15m
     walk ana at 10:00 speed 1 route west museum
     """
-  door = "notice door by guard at 10:00 home museum radius 100 lifetime 10m says {garden_door}"
+  original =
+    "notice door by guard at 10:00 home museum radius 100 lifetime 10m says Use the garden door."
   (changes, mistake) = each(
     (
       "withdraw door by guard at 10:01\nupdate door by guard at 10:02 says Use the side door.",
@@ -461,8 +508,7 @@ test "a change that can't be posted is reported with its line" with scenarios {
       "3: ana is outside the notice's area at 10:01:39",
     ),
   )
-  expected = CommandResult { exit_code: 1, stderr: "notices: notices:{mistake}\n" }
-  expect_on_the_street(people, "{door}\n{changes}", "", expected)
+  expect_mistake(museum_street, people, "{original}\n{changes}", "notices:{mistake}")
 }
 
 test "a notice that's only called urgent is ordinary" with scenarios {
@@ -494,9 +540,7 @@ test "a notice that's only called urgent is ordinary" with scenarios {
     guard   10:00:00  10:00:00  ana  10:00:00       in time
     ben     10:01:00  10:02:20  ana  10:02:40       in time
     """
-  expect_on_the_street(people, notices, "--loss 0 --capacity 1", CommandResult {
-    stdout: "{sections}\n",
-  })
+  expect_report(museum_street, people, notices, "--loss 0 --capacity 1", sections)
 }
 
 test "an update that's marked urgent is reported with its line" with scenarios {
@@ -507,8 +551,7 @@ test "an update that's marked urgent is reported with its line" with scenarios {
     update door by ana at 10:01 urgent says Keep away.
     """
   mistake = "3: an update or a withdrawal is as urgent as its notice, and can't be marked"
-  expected = CommandResult { exit_code: 1, stderr: "notices: notices:{mistake}\n" }
-  expect_on_the_street(people, notices, "", expected)
+  expect_mistake(museum_street, people, notices, "notices:{mistake}")
 }
 
 test "an urgent copy pushes out an ordinary notice that's worth more" with scenarios {
@@ -540,9 +583,7 @@ test "an urgent copy pushes out an ordinary notice that's worth more" with scena
     guard   10:00:00  10:00:00  ana  10:00:00       in time
     ben     10:01:00  -         -    10:02:40       never told
     """
-  expect_on_the_street(people, notices, "--loss 0 --capacity 1", CommandResult {
-    stdout: "{sections}\n",
-  })
+  expect_report(museum_street, people, notices, "--loss 0 --capacity 1", sections)
 }
 
 test "a phone that's full of urgent news turns down an ordinary copy, but tells its owner"
@@ -575,9 +616,7 @@ test "a phone that's full of urgent news turns down an ordinary copy, but tells 
     ana     10:00:00  10:00:00  seller  10:00:00       in time
     ben     10:01:00  -         -       10:02:40       never told
     """
-  expect_on_the_street(people, notices, "--loss 0 --capacity 1", CommandResult {
-    stdout: "{sections}\n",
-  })
+  expect_report(museum_street, people, notices, "--loss 0 --capacity 1", sections)
 }
 
 test "of two urgent notices, the one that's worth more lasts" with scenarios {
@@ -609,9 +648,7 @@ test "of two urgent notices, the one that's worth more lasts" with scenarios {
     ana     10:00:00  10:00:00  guard  10:00:00       in time
     ben     10:01:00  10:02:20  ana    10:02:40       in time
     """
-  expect_on_the_street(people, notices, "--loss 0 --capacity 1", CommandResult {
-    stdout: "{sections}\n",
-  })
+  expect_report(museum_street, people, notices, "--loss 0 --capacity 1", sections)
 }
 
 test "ordinary notices push each other out, and leave an urgent one alone" with scenarios {
@@ -662,9 +699,7 @@ test "ordinary notices push each other out, and leave an urgent one alone" with 
     walker  entered   told      by      at home point  result
     ana     10:01:00  10:01:00  seller  -              in time
     """
-  expect_on_the_street(people, notices, "--loss 0 --capacity 2", CommandResult {
-    stdout: "{sections}\n",
-  })
+  expect_report(museum_street, people, notices, "--loss 0 --capacity 2", sections)
 }
 
 test "the owner's ordinary notice is kept, even in place of an urgent one" with scenarios {
@@ -686,9 +721,7 @@ test "the owner's ordinary notice is kept, even in place of an urgent one" with 
     Died out at 10:06:00, when its lifetime ended.
     Nobody else was in its area.
     """
-  expect_on_the_street(people, notices, "--loss 0 --capacity 1", CommandResult {
-    stdout: "{sections}\n",
-  })
+  expect_report(museum_street, people, notices, "--loss 0 --capacity 1", sections)
 }
 
 test "an urgent notice's update and withdrawal are urgent too" with scenarios {
@@ -735,70 +768,77 @@ test "an urgent notice's update and withdrawal are urgent too" with scenarios {
     walker  entered   told      by   at home point  result
     guard   10:00:00  10:02:20  ana  10:02:40       in time
     """
-  expect_on_the_street(people, notices, "--loss 0 --capacity 1", CommandResult {
-    stdout: "{sections}\n",
-  })
+  expect_report(museum_street, people, notices, "--loss 0 --capacity 1", sections)
 }
 
-// With room for one notice, g carries this one out at 10:00:51, and back in beside s at 10:31:10.
-fn expect_on_return(other_notice: Str, sections: Str) {
-  map = "place a 0 0\nplace b 60 0\nplace c 40 0\nstreet a c b\n"
-  people = """
-    walk g at 10:00 speed 1 route a b wait 30m a
-    walk s at 10:10 speed 1 route c wait 1h
-    """
-  door = "notice door by g at 10:00 home a radius 50 lifetime 1h says Closed"
-  expected = CommandResult { stdout: "{sections}\n" }
-  expect_result(map, people, "{door}\n{other_notice}", "--loss 0 --capacity 1", expected)
-}
+// g carries the door notice out at 10:00:51, and back in beside s at 10:31:10.
+const round_trip_map = "place a 0 0\nplace b 60 0\nplace c 40 0\nstreet a c b\n"
+const door = "notice door by g at 10:00 home a radius 50 lifetime 1h says Closed"
+const round_trip = """
+  walk g at 10:00 speed 1 route a b wait 30m a
+  walk s at 10:10 speed 1 route c wait 1h
+  """
 
 test "a notice that's carried back in, handed on and dropped in one second dies then"
     with scenarios {
   flood = "notice flood by s at 10:10 home a radius 50 lifetime 1h urgent says Flood"
-  expect_on_return(flood, """
-    door: Closed
-    Posted by g at 10:00:00, for 50 m around a, until 11:00:00.
-    Missing from its area for 1819s in all, but came back.
-    Died out early at 10:31:10, when g had a full phone, which dropped the last copy in the area.
-    1 visitor: 1 in time, 0 too late, 0 never told.
+  expect_report(
+    round_trip_map,
+    round_trip,
+    "{door}\n{flood}",
+    "--loss 0 --capacity 1",
+    """
+      door: Closed
+      Posted by g at 10:00:00, for 50 m around a, until 11:00:00.
+      Missing from its area for 1819s in all, but came back.
+      Died out early at 10:31:10, when g had a full phone, which dropped the last copy in the area.
+      1 visitor: 1 in time, 0 too late, 0 never told.
 
-    walker  entered   told      by  at home point  result
-    s       10:10:00  10:31:10  g   -              in time
+      walker  entered   told      by  at home point  result
+      s       10:10:00  10:31:10  g   -              in time
 
-    flood: Flood
-    Posted as urgent by s at 10:10:00, for 50 m around a, until 11:10:00.
-    Died out at 11:10:00, when its lifetime ended.
-    1 visitor: 1 in time, 0 too late, 0 never told.
+      flood: Flood
+      Posted as urgent by s at 10:10:00, for 50 m around a, until 11:10:00.
+      Died out at 11:10:00, when its lifetime ended.
+      1 visitor: 1 in time, 0 too late, 0 never told.
 
-    walker  entered   told      by  at home point  result
-    g       10:31:10  10:31:10  s   10:32:00       in time
-    """)
+      walker  entered   told      by  at home point  result
+      g       10:31:10  10:31:10  s   10:32:00       in time
+      """,
+  )
 }
 
 test "a notice that's carried back in and dropped for its owner's post dies then" with scenarios {
   sale = "notice sale by g at 10:31:10 home a radius 50 lifetime 5m says Sale"
-  expect_on_return(sale, """
-    door: Closed
-    Posted by g at 10:00:00, for 50 m around a, until 11:00:00.
-    Missing from its area for 1819s in all, but came back.
-    Died out early at 10:31:10, when g had a full phone, which dropped the last copy in the area.
-    1 visitor: 0 in time, 0 too late, 1 never told.
+  expect_report(
+    round_trip_map,
+    round_trip,
+    "{door}\n{sale}",
+    "--loss 0 --capacity 1",
+    """
+      door: Closed
+      Posted by g at 10:00:00, for 50 m around a, until 11:00:00.
+      Missing from its area for 1819s in all, but came back.
+      Died out early at 10:31:10, when g had a full phone, which dropped the last copy in the area.
+      1 visitor: 0 in time, 0 too late, 1 never told.
 
-    walker  entered   told  by  at home point  result
-    s       10:10:00  -     -   -              never told
+      walker  entered   told  by  at home point  result
+      s       10:10:00  -     -   -              never told
 
-    sale: Sale
-    Posted by g at 10:31:10, for 50 m around a, until 10:36:10.
-    Died out at 10:36:10, when its lifetime ended.
-    1 visitor: 1 in time, 0 too late, 0 never told.
+      sale: Sale
+      Posted by g at 10:31:10, for 50 m around a, until 10:36:10.
+      Died out at 10:36:10, when its lifetime ended.
+      1 visitor: 1 in time, 0 too late, 0 never told.
 
-    walker  entered   told      by  at home point  result
-    s       10:31:10  10:31:10  g   -              in time
-    """)
+      walker  entered   told      by  at home point  result
+      s       10:31:10  10:31:10  g   -              in time
+      """,
+  )
 }
 
 const short_street = "place a 0 0\nplace b 60 0\nstreet a b\n"
 const passing = "walk g at 10:00 speed 1 route a wait 1h\nwalk v at 10:01 speed 5 route b a b\n"
+const arrival = "10:01:12"  // when v, who is passing, reaches the home point
 const warning = "notice flood by g at 10:00 home a radius 50 lifetime 1h urgent says Flood"
 
 fn offer(n: Int) -> Text {
@@ -824,21 +864,16 @@ test "notices on lines that end in bare carriage returns are posted" with scenar
     walker  entered   told      by  at home point  result
     v       10:01:00  10:01:09  g   10:01:12       in time
     """
-  expect_result(short_street, passing, notices, "--loss 0", CommandResult {
-    stdout: "{sections}\n",
-  })
+  expect_report(short_street, passing, notices, "--loss 0", sections)
 }
 
 test "all three files can have carriage returns, and a mistake is given its own line"
     with scenarios {
-  with_tool(() => {
-    write_file("map", short_street.replace("\n", "\r"))
-    write_file("walks", passing.replace("\n", "\r"))
-    write_file("notices", "# Today's notices\r\n{warning}\r\r{offer(1)}\nnotice broken\r")
-    ended = run_command("map walks notices --loss 0")
-    expect ended.exit_code == 1 and ended.stdout == ""
-    expect ended.stderr.starts_with("notices: notices:5: expected `notice NAME")
-  })
+  (map, people) = (short_street.replace("\n", "\r"), passing.replace("\n", "\r"))
+  notices = "# Today's notices\r\n{warning}\r\r{offer(1)}\nnotice broken\r"
+  ended = run_on(map, people, notices, "--loss 0")
+  expect ended.exit_code == 1 and ended.stdout == ""
+  expect ended.stderr.starts_with("notices: notices:5: expected `notice NAME")
 }
 
 // The warning, and then the offers o1, o2 and so on.
@@ -846,56 +881,57 @@ fn warning_and_offers(count: Size) -> Text {
   "{warning}\n{List.filled_by(count, n => offer(n + 1)).join("\n")}\n"
 }
 
-// The section on the warning, if n is 0, or else on an offer. v is told at that second past 10:01.
-fn passing_section(n: Int, second: Int) -> Text {
-  (heading, posted, radius, entered) = if n == 0 {
-    ("flood: Flood", "Posted as urgent", 50, "10:01:02")
-  } else {
-    ("o{n}: Sale", "Posted", 500, "10:01:00")
-  }
+fn warning_section(told: Str) -> Text {
+  """
+    flood: Flood
+    Posted as urgent by g at 10:00:00, for 50 m around a, until 11:00:00.
+    Died out at 11:00:00, when its lifetime ended.
+    1 visitor: 1 in time, 0 too late, 0 never told.
 
-  (totals, verdict) = if second <= 12 {
+    walker  entered   told      by  at home point  result
+    v       10:01:02  {told}  g   {arrival}       in time
+    """
+}
+
+fn offer_section(n: Int, told: Str) -> Text {
+  (totals, verdict) = if told <= arrival {
     ("1 in time, 0 too late", "in time")
   } else {
     ("0 in time, 1 too late", "too late")
   }
 
   """
-    {heading}
-    {posted} by g at 10:00:00, for {radius} m around a, until 11:00:00.
+    o{n}: Sale
+    Posted by g at 10:00:00, for 500 m around a, until 11:00:00.
     Died out at 11:00:00, when its lifetime ended.
     1 visitor: {totals}, 0 never told.
 
     walker  entered   told      by  at home point  result
-    v       {entered}  10:01:{second.zero_pad(2)}  g   10:01:12       {verdict}
-
+    v       10:01:00  {told}  g   {arrival}       {verdict}
     """
 }
 
 test "a warning is sent as soon as it can be, and the offers wait" with scenarios {
-  (options, told) = each(
-    ("--loss 0", [8, 9, 10, 11, 12, 13, 14, 15][..]),
-    ("--loss 0 --range 100", [2, 0, 1, 3][..]),
+  (options, warned, offered) = each(
+    ("--loss 0", "10:01:08", "10:01:09 10:01:10 10:01:11 10:01:12 10:01:13 10:01:14 10:01:15"),
+    // With this range, v can be reached for two seconds before entering the warning's area.
+    ("--loss 0 --range 100", "10:01:02", "10:01:00 10:01:01 10:01:03"),
   )
-  stdout = List.filled_by(told.size, n => passing_section(n, told[n])).join("\n")
-  notices = warning_and_offers(told.size - 1)
-  expect_result(short_street, passing, notices, options, CommandResult { stdout })
+  times = offered.words().list()
+  var sections = warning_section(warned)
+  for index, told in times { sections.add("\n\n{offer_section(index + 1, told)}") }
+  expect_report(short_street, passing, warning_and_offers(times.size), options, sections)
 }
 
 // The times depend on the seed. But v is in range for 14 seconds before the home point, and as long
 // again after it, which is plenty for eight copies.
 test "with a short delay, a passer-by is warned in time, and told of every offer" with scenarios {
-  with_tool(() => {
-    write_file("map", short_street)
-    write_file("walks", passing.replace("speed 5", "speed 1.4"))
-    write_file("notices", warning_and_offers(7))
-    for seed in 1..=10 {
-      output = printed("--loss 0 --delay 5 --seed {seed}")
-      rows = output.lines().filter(line => line.starts_with("v "))
-      expect rows.size == 8 and rows[0].ends_with("in time")
-      expect rows.count(row => row.ends_with("never told")) == 0
-    }
-  })
+  people = passing.replace("speed 5", "speed 1.4")
+  options = "--loss 0 --delay 5 --seed {each(1..=10)}"
+  output = run_on(short_street, people, warning_and_offers(7), options).stdout
+  rows = output.lines().filter(line => line.starts_with("v "))
+  expect rows.size == 8 and rows[0].ends_with("in time")
+  expect rows.count(row => row.ends_with("never told")) == 0
 }
 
 test "a party who walk at nearly one speed are all told in time" with scenarios {
@@ -938,8 +974,7 @@ test "a party who walk at nearly one speed are all told in time" with scenarios 
     v20     10:05:02  10:06:07  v14  10:06:13       in time
     v23     10:05:02  10:06:07  v0   10:06:11       in time
     """
-  expected = CommandResult { stdout: "{sections}\n" }
-  expect_result(map, people, notices, "--loss 0 --range 10", expected)
+  expect_report(map, people, notices, "--loss 0 --range 10", sections)
 }
 
 test "a stay of just nine tenths of the longest is tied with it" with scenarios {
@@ -962,6 +997,5 @@ test "a stay of just nine tenths of the longest is tied with it" with scenarios 
     sits    10:01:02  10:01:03  g   -              in time
     near    10:01:02  10:01:02  g   -              in time
     """
-  expected = CommandResult { stdout: "{sections}\n" }
-  expect_result(map, people, notices, "--loss 0 --range 100", expected)
+  expect_report(map, people, notices, "--loss 0 --range 100", sections)
 }
