@@ -13,56 +13,46 @@ const round_trip = """
 test "a notice that's carried back in, handed on and dropped in one second dies then"
     with scenarios {
   flood = "notice flood by s at 10:10 home a radius 50 lifetime 1h urgent says Flood"
-  expect_report(
-    round_trip_map,
-    round_trip,
-    "{door}\n{flood}",
-    "--loss 0 --capacity 1",
+  sections = """
+    door: Closed
+    Posted by g at 10:00:00, for 50 m around a, until 11:00:00.
+    Missing from its area for 1819s in all, but came back.
+    Died out early at 10:31:10, when g had a full phone, which dropped the last copy in the area.
+    1 visitor: 1 in time, 0 too late, 0 never told.
+
+    walker  entered   told      by  at home point  result
+    s       10:10:00  10:31:10  g   -              in time
+
+    flood: Flood
+    Posted as urgent by s at 10:10:00, for 50 m around a, until 11:10:00.
+    Died out at 11:10:00, when its lifetime ended.
+    1 visitor: 1 in time, 0 too late, 0 never told.
+
+    walker  entered   told      by  at home point  result
+    g       10:31:10  10:31:10  s   10:32:00       in time
     """
-      door: Closed
-      Posted by g at 10:00:00, for 50 m around a, until 11:00:00.
-      Missing from its area for 1819s in all, but came back.
-      Died out early at 10:31:10, when g had a full phone, which dropped the last copy in the area.
-      1 visitor: 1 in time, 0 too late, 0 never told.
-
-      walker  entered   told      by  at home point  result
-      s       10:10:00  10:31:10  g   -              in time
-
-      flood: Flood
-      Posted as urgent by s at 10:10:00, for 50 m around a, until 11:10:00.
-      Died out at 11:10:00, when its lifetime ended.
-      1 visitor: 1 in time, 0 too late, 0 never told.
-
-      walker  entered   told      by  at home point  result
-      g       10:31:10  10:31:10  s   10:32:00       in time
-      """,
-  )
+  expect_report(round_trip_map, round_trip, "{door}\n{flood}", "--loss 0 --capacity 1", sections)
 }
 
 test "a notice that's carried back in and dropped for its owner's post dies then" with scenarios {
   sale = "notice sale by g at 10:31:10 home a radius 50 lifetime 5m says Sale"
-  expect_report(
-    round_trip_map,
-    round_trip,
-    "{door}\n{sale}",
-    "--loss 0 --capacity 1",
+  sections = """
+    door: Closed
+    Posted by g at 10:00:00, for 50 m around a, until 11:00:00.
+    Missing from its area for 1819s in all, but came back.
+    Died out early at 10:31:10, when g had a full phone, which dropped the last copy in the area.
+    1 visitor: 0 in time, 0 too late, 1 never told.
+
+    walker  entered   told  by  at home point  result
+    s       10:10:00  -     -   -              never told
+
+    sale: Sale
+    Posted by g at 10:31:10, for 50 m around a, until 10:36:10.
+    Died out at 10:36:10, when its lifetime ended.
+    1 visitor: 1 in time, 0 too late, 0 never told.
+
+    walker  entered   told      by  at home point  result
+    s       10:31:10  10:31:10  g   -              in time
     """
-      door: Closed
-      Posted by g at 10:00:00, for 50 m around a, until 11:00:00.
-      Missing from its area for 1819s in all, but came back.
-      Died out early at 10:31:10, when g had a full phone, which dropped the last copy in the area.
-      1 visitor: 0 in time, 0 too late, 1 never told.
-
-      walker  entered   told  by  at home point  result
-      s       10:10:00  -     -   -              never told
-
-      sale: Sale
-      Posted by g at 10:31:10, for 50 m around a, until 10:36:10.
-      Died out at 10:36:10, when its lifetime ended.
-      1 visitor: 1 in time, 0 too late, 0 never told.
-
-      walker  entered   told      by  at home point  result
-      s       10:31:10  10:31:10  g   -              in time
-      """,
-  )
+  expect_report(round_trip_map, round_trip, "{door}\n{sale}", "--loss 0 --capacity 1", sections)
 }
