@@ -13,6 +13,8 @@ pub const museum_street = """
   """
 
 pub const short_street = "place a 0 0\nplace b 60 0\nstreet a b\n"
+pub const long_street = "place a 0 0\nplace b 200 0\nplace c -200 0\nstreet b a c\n"
+
 pub const passing = "walk g at 10:00 speed 1 route a wait 1h\nwalk v at 10:01 speed 5 route b a b\n"
 pub const warning = "notice flood by g at 10:00 home a radius 50 lifetime 1h urgent says Flood"
 

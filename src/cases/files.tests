@@ -68,3 +68,14 @@ test "an update that's marked urgent is reported with its line" with scenarios {
   mistake = "3: an update or a withdrawal is as urgent as its notice, and can't be marked"
   expect_mistake(museum_street, people, notices, "notices:{mistake}")
 }
+
+test "a route that no street leads along is reported with its line" with scenarios {
+  map = "{short_street}place island 0 500"
+  people = """
+    walk g at 10:00 speed 1 route a wait 1h
+
+    walk v at 10:10 speed 1 route b island
+    """
+  notices = "notice flood by g at 10:00 home a radius 50 lifetime 1h urgent says Flood"
+  expect_mistake(map, people, notices, "walks:3: no streets lead from b to island")
+}

@@ -1,7 +1,7 @@
 // Which copy is sent first, and to whom.
 import server/scenarios
 import ../main { expect_report, run_on }
-import ./common { offer, passing, short_street, warning }
+import ./common { long_street, offer, passing, short_street, warning }
 
 const arrival = "10:01:12"  // when v, who is passing, reaches the home point
 
@@ -127,4 +127,58 @@ test "a stay of just nine tenths of the longest is tied with it" with scenarios 
     near    10:01:02  10:01:02  g   -              in time
     """
   expect_report(map, people, notices, "--loss 0 --range 100", sections)
+}
+
+test "an update keeps its notice's place as the one held longest, and is sent first"
+    with scenarios {
+  people = """
+    walk g at 10:00 speed 1 route a wait 2h
+    walk v at 10:10 speed 1 route b a
+    """
+  notices = """
+    notice sale by g at 10:01 home a radius 50 lifetime 1h says Sale
+    notice door by g at 10:00 home a radius 50 lifetime 1h says Closed
+    update door by g at 10:02 says Open
+    """
+  sections = """
+    sale: Sale
+    Posted by g at 10:01:00, for 50 m around a, until 11:01:00.
+    Died out at 11:01:00, when its lifetime ended.
+    1 visitor: 1 in time, 0 too late, 0 never told.
+
+    walker  entered   told      by  at home point  result
+    v       10:10:10  10:10:41  g   10:11:00       in time
+
+    door: Closed
+    Posted by g at 10:00:00, for 50 m around a, until 11:00:00.
+    Replaced at 10:02:00.
+    Nobody else was in its area.
+
+    door, version 2: Open
+    Posted by g at 10:02:00, for 50 m around a, until 11:00:00.
+    Died out at 11:00:00, when its lifetime ended.
+    1 visitor: 1 in time, 0 too late, 0 never told, 0 misled.
+
+    walker  entered   told      by  at home point  result
+    v       10:10:10  10:10:40  g   10:11:00       in time
+    """
+  expect_report(short_street, people, notices, "--loss 0", sections)
+}
+
+test "if every message is lost, nobody is told, but the poster keeps the notice" with scenarios {
+  people = """
+    walk g at 10:00 speed 1 route a wait 1h
+    walk v at 10:10 speed 1 route b a
+    """
+  notices = "notice flood by g at 10:00 home a radius 50 lifetime 1h urgent says Flood"
+  sections = """
+    flood: Flood
+    Posted as urgent by g at 10:00:00, for 50 m around a, until 11:00:00.
+    Died out at 11:00:00, when its lifetime ended.
+    1 visitor: 0 in time, 0 too late, 1 never told.
+
+    walker  entered   told  by  at home point  result
+    v       10:10:10  -     -   10:11:00       never told
+    """
+  expect_report(short_street, people, notices, "--loss 100", sections)
 }

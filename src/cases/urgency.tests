@@ -1,7 +1,7 @@
 // What a full phone keeps when some notices are urgent.
 import server/scenarios
 import ../main { expect_report }
-import ./common { museum_street }
+import ./common { long_street, museum_street, short_street }
 
 test "an urgent copy pushes out an ordinary notice that's worth more" with scenarios {
   people = """
@@ -250,4 +250,108 @@ test "a notice that's only called urgent is ordinary" with scenarios {
     ben     10:01:00  10:02:20  ana  10:02:40       in time
     """
   expect_report(museum_street, people, notices, "--loss 0 --capacity 1", sections)
+}
+
+test "a warning is lost for good if it's dropped during a step out of its area" with scenarios {
+  people = """
+    walk g at 10:00 speed 1 route a b a wait 1h
+    walk s at 10:00 speed 1 route b wait 1m
+    walk v at 10:10 speed 1 route b a
+    """
+  notices = """
+    notice flood by g at 10:00 home a radius 50 lifetime 1h urgent says Flood
+    notice sale by s at 10:00:51 home b radius 20 lifetime 1h says Sale
+    """
+  sections = """
+    flood: Flood
+    Posted as urgent by g at 10:00:00, for 50 m around a, until 11:00:00.
+    Died out early at 10:00:51, when g carried the last copy out of the area.
+    1 visitor: 0 in time, 0 too late, 1 never told.
+
+    walker  entered   told  by  at home point  result
+    v       10:10:10  -     -   10:11:00       never told
+
+    sale: Sale
+    Posted by s at 10:00:51, for 20 m around b, until 11:00:51.
+    Died out early at 10:01:21, when g carried the last copy out of the area.
+    2 visitors: 1 in time, 0 too late, 1 never told.
+
+    walker  entered   told      by  at home point  result
+    g       10:00:51  10:00:51  s   10:01:00       in time
+    v       10:10:00  -         -   10:10:00       never told
+    """
+  expect_report(short_street, people, notices, "--loss 0 --capacity 1", sections)
+}
+
+test "a withdrawn urgent notice goes on crowding out an ordinary one" with scenarios {
+  people = """
+    walk g at 10:00 speed 1 route a wait 1h
+    walk s at 10:00 speed 1 route a wait 10m
+    walk v at 10:20 speed 1 route b a
+    """
+  notices = """
+    notice flood by g at 10:00 home a radius 100 lifetime 1h urgent says Flood
+    withdraw flood by g at 10:01
+    notice door by s at 10:05 home a radius 100 lifetime 1h says Closed
+    """
+  sections = """
+    flood: Flood
+    Posted as urgent by g at 10:00:00, for 100 m around a, until 11:00:00.
+    Replaced at 10:01:00.
+    1 visitor: 1 in time, 0 too late, 0 never told.
+
+    walker  entered   told      by  at home point  result
+    s       10:00:00  10:00:00  g   10:00:00       in time
+
+    flood, withdrawn.
+    Posted as urgent by g at 10:01:00, for 100 m around a, until 11:00:00.
+    Died out at 11:00:00, when its lifetime ended.
+    2 visitors: 2 in time, 0 too late, 0 never told, 0 misled.
+
+    walker  entered   told      by  at home point  result
+    s       10:01:00  10:01:00  g   -              in time
+    v       10:21:40  10:23:00  g   10:23:20       in time
+
+    door: Closed
+    Posted by s at 10:05:00, for 100 m around a, until 11:05:00.
+    Died out early at 10:10:01, when s finished walking with the last copy in the area.
+    2 visitors: 1 in time, 0 too late, 1 never told.
+
+    walker  entered   told      by  at home point  result
+    g       10:05:00  10:05:00  s   -              in time
+    v       10:21:40  -         -   10:23:20       never told
+    """
+  expect_report(long_street, people, notices, "--loss 0 --capacity 1", sections)
+}
+
+test "a full phone doesn't ask for a warning back, though it only holds an offer" with scenarios {
+  people = """
+    walk g at 10:00 speed 1 route a wait 5m
+    walk s at 10:00 speed 1 route a wait 1h
+    walk v at 10:10 speed 1 route b a
+    """
+  notices = """
+    notice flood by g at 10:00 home a radius 50 lifetime 1h urgent says Flood
+    notice sale by s at 10:01 home a radius 50 lifetime 1h says Sale
+    """
+  sections = """
+    flood: Flood
+    Posted as urgent by g at 10:00:00, for 50 m around a, until 11:00:00.
+    Died out early at 10:05:01, when g finished walking with the last copy in the area.
+    2 visitors: 1 in time, 0 too late, 1 never told.
+
+    walker  entered   told      by  at home point  result
+    s       10:00:00  10:00:00  g   10:00:00       in time
+    v       10:10:10  -         -   10:11:00       never told
+
+    sale: Sale
+    Posted by s at 10:01:00, for 50 m around a, until 11:01:00.
+    Died out early at 11:00:01, when s finished walking with the last copy in the area.
+    2 visitors: 2 in time, 0 too late, 0 never told.
+
+    walker  entered   told      by  at home point  result
+    g       10:01:00  10:01:00  s   -              in time
+    v       10:10:10  10:10:40  s   10:11:00       in time
+    """
+  expect_report(short_street, people, notices, "--loss 0 --capacity 1", sections)
 }

@@ -1,7 +1,7 @@
 // Updates and withdrawals.
 import server/scenarios
 import ../main { expect_report }
-import ./common { museum_street }
+import ./common { long_street, museum_street }
 
 test "an update has its own section, and spreads like a notice" with scenarios {
   people = """
@@ -188,4 +188,33 @@ test "a phone that dropped a withdrawal doesn't take the notice back" with scena
     guard   10:01:30  -     -   -              never told
     """
   expect_report(museum_street, people, notices, "--loss 0 --capacity 1", sections)
+}
+
+test "someone who's given stale news, and stays away, is only listed as never told" with scenarios {
+  people = """
+    walk g at 10:00 speed 1 route b wait 1h
+    walk h at 10:05 speed 1 route a wait 1h
+    walk v at 10:10 speed 1 route b wait 1m
+    """
+  notices = """
+    notice door by g at 10:00 home a radius 200 lifetime 1h says Closed
+    update door by h at 10:05 says Open
+    """
+  sections = """
+    door: Closed
+    Posted by g at 10:00:00, for 200 m around a, until 11:00:00.
+    Replaced at 10:05:00.
+    Nobody else was in its area.
+
+    door, version 2: Open
+    Posted by h at 10:05:00, for 200 m around a, until 11:00:00.
+    Died out at 11:00:00, when its lifetime ended.
+    An older version was last held in the area at 10:59:59.
+    2 visitors: 0 in time, 0 too late, 2 never told, 0 misled.
+
+    walker  entered   told  by  at home point  result
+    g       10:05:00  -     -   -              never told
+    v       10:10:00  -     -   -              never told
+    """
+  expect_report(long_street, people, notices, "--loss 0", sections)
 }
