@@ -2,10 +2,9 @@ import random
 import ./input { clock_text }
 import ./plain
 import ./postings { Posting }
-import ./radio { Percent }
 import ./towns {
-  are_within, index_of, next_time, on_the_road, random_town, restless_town, scenario_of,
-  straight_street,
+  ShortDelay, Trial, are_within, conditions_of, index_of, next_time, on_the_road, random_town,
+  restless_town, scenario_of, straight_street, town_range,
 }
 
 const moved = "notice moved by ann at 0:00:10 home museum radius 100 lifetime 5m says Moved"
@@ -201,10 +200,6 @@ test "a poster can be misled by their own older version, however many came betwe
   expect outcome.visits.values()[0].verdict() == :misled and outcome.older_last_held == 400
 }
 
-type Small = Int where 0 <= it <= 3
-
-const range = 3000
-
 // What the phones had at the end of each second.
 data Record {
   held: Set<(Int, Int, Int)> = Set(),         // a posting, a walker and a second
@@ -239,17 +234,11 @@ fn Record.knew(self, posting: Int, walker: Int, now: Int) -> Bool {
 }
 
 // The run is recorded, and then each answer is looked up in the record and the walks.
-test "the outcomes match a record of the whole run" (
-  seed: Int,
-  loss: Percent,
-  max_delay: Small,
-  spare: Small,
-) {
-  scenario = random_town(seed)
-  conditions = Conditions { range, loss, max_delay, seed }
-  record = record_of(scenario, spare + 1, conditions)
-  holders = holders_of(scenario, spare + 1, conditions)
-  for id, outcome in simulate(scenario, spare + 1, conditions) {
+test "the outcomes match a record of the whole run" (trial: Trial) {
+  (scenario, conditions) = (random_town(trial.seed), conditions_of(trial))
+  record = record_of(scenario, trial.capacity, conditions)
+  holders = holders_of(scenario, trial.capacity, conditions)
+  for id, outcome in simulate(scenario, trial.capacity, conditions) {
     posting = scenario.postings[id]
     (area, until) = (posting.notice.area, next_time(scenario, posting) else posting.notice.expires)
     lifetime = List.filled_by(until - posting.time, age => posting.time + age)
@@ -337,10 +326,10 @@ fn expect_death_and_gaps(
 
 test "a notice lives until the last second when a phone has it in its area, however briefly" (
   seed: Int,
-  max_delay: Small,
+  max_delay: ShortDelay,
 ) {
   (scenario, capacity) = (restless_town(seed), each(1, 2))
-  conditions = Conditions { range, loss: 10, max_delay, seed }
+  conditions = Conditions { range: town_range, loss: 10, max_delay, seed }
   record = record_of(scenario, capacity, conditions)
   holders = holders_of(scenario, capacity, conditions)
   for id, outcome in simulate(scenario, capacity, conditions) {
@@ -349,14 +338,16 @@ test "a notice lives until the last second when a phone has it in its area, howe
 }
 
 test "a late copy brings a notice back, though it's pushed out in the same second" {
-  (scenario, conditions) = (random_town(3599), Conditions { range, max_delay: 2, seed: 3599 })
+  (scenario, conditions) =
+    (random_town(3599), Conditions { range: town_range, max_delay: 2, seed: 3599 })
   holders = holders_of(scenario, 3, conditions)
   expect not holders.has((1, 117)) and holders[(1, 118)].keys() == [3]
   expect simulate(scenario, 3, conditions)[1].presence == lost(118, 3, :dropped)
 }
 
 test "on a very poor radio, a notice that's been missing since 113 is back for a moment at 122" {
-  (scenario, conditions) = (random_town(14), Conditions { range, loss: 66, max_delay: 1, seed: 14 })
+  (scenario, conditions) =
+    (random_town(14), Conditions { range: town_range, loss: 66, max_delay: 1, seed: 14 })
   (record, holders) = (record_of(scenario, 1, conditions), holders_of(scenario, 1, conditions))
   outcomes = simulate(scenario, 1, conditions)
   expect outcomes.any(
@@ -384,42 +375,32 @@ fn Record.could_send(
   has_delays and (@held.has((id, giver, sent)) or (was_shown and @full.has((giver, sent))))
 }
 
-test "whoever is named as telling had the notice, and was in its area and in range" (
-  seed: Int,
-  loss: Percent,
-  max_delay: Small,
-  spare: Small,
-) {
-  scenario = random_town(seed)
-  conditions = Conditions { range, loss, max_delay, seed }
-  record = record_of(scenario, spare + 1, conditions)
-  for id, outcome in simulate(scenario, spare + 1, conditions) {
+test "whoever is named as telling had the notice, and was in its area and in range" (trial: Trial) {
+  (scenario, conditions) = (random_town(trial.seed), conditions_of(trial))
+  record = record_of(scenario, trial.capacity, conditions)
+  for id, outcome in simulate(scenario, trial.capacity, conditions) {
     posting = scenario.postings[id]
     area = posting.notice.area
     for walker, visit in outcome.visits {
       told = visit.told else continue
       (giver, receiver) = (scenario.walks[Int(told.by)], scenario.walks[Int(walker)])
-      sending_times = List.filled_by(min(max_delay, told.time) + 1, ago => told.time - ago)
+      sending_times = List.filled_by(min(trial.max_delay, told.time) + 1, ago => told.time - ago)
       expect told.by != walker
       expect sending_times.any(sent => {
-        record.could_send(id, posting, Int(told.by), sent, has_delays: max_delay > 0)
+        record.could_send(id, posting, Int(told.by), sent, has_delays: trial.max_delay > 0)
           and are_within(giver.position(sent), area.home, area.radius)
-          and are_within(giver.position(sent), receiver.position(sent), range)
+          and are_within(giver.position(sent), receiver.position(sent), town_range)
       })
     }
   }
 }
 
 test "whoever is named as losing the last copy had it, and lost it in the way that's given" (
-  seed: Int,
-  loss: Percent,
-  max_delay: Small,
-  spare: Small,
+  trial: Trial,
 ) {
-  scenario = random_town(seed)
-  conditions = Conditions { range, loss, max_delay, seed }
-  record = record_of(scenario, spare + 1, conditions)
-  for id, outcome in simulate(scenario, spare + 1, conditions) {
+  (scenario, conditions) = (random_town(trial.seed), conditions_of(trial))
+  record = record_of(scenario, trial.capacity, conditions)
+  for id, outcome in simulate(scenario, trial.capacity, conditions) {
     :lost(last) = outcome.presence else continue
     (posting, holder) = (scenario.postings[id], Int(last.holder))
     (area, walk) = (posting.notice.area, scenario.walks[holder])
@@ -435,7 +416,7 @@ test "whoever is named as losing the last copy had it, and lost it in the way th
     } else {
       // It was missing, and came back for part of this second.
       expect last.cause is :dropped
-      expect holders_of(scenario, spare + 1, conditions)[(id, last.time)].has(holder)
+      expect holders_of(scenario, trial.capacity, conditions)[(id, last.time)].has(holder)
     }
 
     is_inside = are_within(walk.position(last.time), area.home, area.radius)
@@ -454,7 +435,7 @@ test "whoever is named as losing the last copy had it, and lost it in the way th
 test "random towns have every verdict and every cause of loss, and notices that come back" {
   var outcomes = List<Outcome>()
   for seed in 0..20 {
-    outcomes.append(simulate(random_town(seed), 2, Conditions { range }))
+    outcomes.append(simulate(random_town(seed), 2, Conditions { range: town_range }))
   }
 
   for verdict in Verdict.all {

@@ -1,7 +1,9 @@
 import ./notice { Notice }
 import ./plain { Snapshot, snapshot_of }
-import ./radio { Percent }
-import ./towns { are_within, index_of, on_the_road, random_town }
+import ./towns {
+  ShortDelay, SmallCapacity, Trial, are_within, conditions_of, index_of, on_the_road, random_town,
+  town_range,
+}
 
 // When each walker was told, and by whom.
 fn tellings(scenario: Scenario, conditions: Conditions, capacity: Capacity = 8) -> List<Text> {
@@ -55,21 +57,13 @@ test "years with nobody on the streets take no time" {
 // This goes by the scenario, and not by what any phone believes.
 fn Scenario.is_inside(self, id: PhoneId, notice: NoticeId, now: Second) -> Bool {
   area = @postings[Int(notice)].notice.area
-  point = @walks[Int(id)].position(now) else return false
-  (point.x - area.home.x).pow(2) + (point.y - area.home.y).pow(2) <= area.radius.pow(2)
+  are_within(@walks[Int(id)].position(now), area.home, area.radius)
 }
 
-type Small = Int where 0 <= it <= 3
-
-test "every phone keeps the rules, whatever the radio does" (
-  seed: Int,
-  loss: Percent,
-  max_delay: Small,
-  spare: Small,
-) {
-  scenario = random_town(seed)
+test "every phone keeps the rules, whatever the radio does" (trial: Trial) {
+  (scenario, capacity) = (random_town(trial.seed), trial.capacity)
   var before = Map<PhoneId, List<Notice>>()
-  run(scenario, spare + 1, Conditions { range: 3000, loss, max_delay, seed }, world => {
+  run(scenario, capacity, conditions_of(trial), world => {
     now = world.now
     for id, walk in scenario.walks {
       expect world.phones.get(PhoneId(id))?.motion.position == walk.position(now)
@@ -79,13 +73,13 @@ test "every phone keeps the rules, whatever the radio does" (
       expect scenario.is_inside(telling.to, telling.notice, now)
       expect now < scenario.postings[Int(telling.notice)].notice.expires
       expect List
-        .filled_by(min(max_delay, now) + 1, ago => now - ago)
+        .filled_by(min(trial.max_delay, now) + 1, ago => now - ago)
         .any(sent => scenario.is_inside(telling.from, telling.notice, sent))
     }
 
     for id, phone in world.phones {
       (had, has) = (before.get_or_insert(id, []), phone.memory.notices)
-      expect phone.now == now and has.size <= spare + 1
+      expect phone.now == now and has.size <= capacity
       for held in has {
         original = scenario.postings[Int(held.id)].notice
         expect held == scenario.postings[index_of(scenario, held.id, held.version)].notice
@@ -98,7 +92,7 @@ test "every phone keeps the rules, whatever the radio does" (
       }
 
       for dropped in had.filter(held => now < held.expires and not phone.memory.has(held.id)) {
-        expect has.size == spare + 1
+        expect has.size == capacity
         if scenario.is_inside(id, dropped.id, now) {
           expect has.all(held => scenario.is_inside(id, held.id, now))
         }
@@ -111,12 +105,12 @@ test "every phone keeps the rules, whatever the radio does" (
 
 test "no phone goes back, or loses a notice by a swap, however late messages arrive" (
   seed: Int,
-  spare: Small,
+  capacity: SmallCapacity,
 ) {
   scenario = random_town(seed)
-  conditions = Conditions { range: 3000, loss: 10, max_delay: each(0, 3, 40), seed }
+  conditions = Conditions { range: town_range, loss: 10, max_delay: each(0, 3, 40), seed }
   var latest = Map<(PhoneId, NoticeId), Int>(), before = Map<PhoneId, List<NoticeId>>()
-  run(scenario, spare + 1, conditions, world => {
+  run(scenario, capacity, conditions, world => {
     posts = world.posted.map(index => scenario.postings[index])
     news = posts.map(post => (PhoneId(post.poster), post.notice.id, post.notice.version))
       + world.told.map(telling => (telling.to, telling.notice, telling.version))
@@ -143,22 +137,22 @@ test "no phone goes back, or loses a notice by a swap, however late messages arr
 
 test "in its area, no ordinary copy crowds out an urgent notice, however late messages arrive" (
   seed: Int,
-  spare: Small,
+  capacity: SmallCapacity,
 ) {
   scenario = random_town(seed)
-  conditions = Conditions { range: 3000, loss: 10, max_delay: each(0, 3, 40), seed }
+  conditions = Conditions { range: town_range, loss: 10, max_delay: each(0, 3, 40), seed }
   var before = Map<PhoneId, List<NoticeId>>()
-  run(scenario, spare + 1, conditions, world => {
+  run(scenario, capacity, conditions, world => {
     for id, phone in world.phones {
       // What the owner posts may push out anything, but that comes before the second's copies.
       has_posted = world.posted.any(index => scenario.postings[index].poster == Int(id))
-      var due = world.told.filter(telling => telling.to == id).map(telling => telling.notice)
-      if not has_posted { due += before.get_or_insert(id, []) }
+      var to_keep = world.told.filter(telling => telling.to == id).map(telling => telling.notice)
+      if not has_posted { to_keep += before.get_or_insert(id, []) }
 
-      for notice in due.map(each => scenario.postings[Int(each)].notice) {
+      for notice in to_keep.map(each => scenario.postings[Int(each)].notice) {
         if not notice.is_urgent or world.now >= notice.expires { continue }
         if scenario.is_inside(id, notice.id, world.now) and not phone.memory.has(notice.id) {
-          expect phone.memory.notices.count(held => held.is_urgent) == spare + 1
+          expect phone.memory.notices.count(held => held.is_urgent) == capacity
         }
       }
 
@@ -169,15 +163,18 @@ test "in its area, no ordinary copy crowds out an urgent notice, however late me
 
 test "with no loss, a beacon is heard by the longest delay, whoever else has switched off" (
   seed: Int,
-  max_delay: Small,
+  max_delay: ShortDelay,
 ) {
   scenario = random_town(seed)
-  run(scenario, 1, Conditions { range: 3000, max_delay, seed }, world => {
+  run(scenario, 1, Conditions { range: town_range, max_delay, seed }, world => {
     sent = Second.of(world.now - max_delay) else return
     for id, phone in world.phones {
       position = scenario.walks[Int(id)].position(sent)
       for other, walk in scenario.walks {
-        if other == Int(id) or not are_within(position, walk.position(sent), 3000) { continue }
+        if other == Int(id) or not are_within(position, walk.position(sent), town_range) {
+          continue
+        }
+
         expect phone.neighbors.latest.get(PhoneId(other)) is some(heard)
           and heard.beacon.sent >= sent
       }
@@ -230,25 +227,25 @@ fn expect_run(
 // The rules above would all hold if no copy were ever sent.
 test "on a perfect radio, every copy that a phone chooses arrives, and no other" (
   seed: Int,
-  spare: Small,
+  capacity: SmallCapacity,
 ) {
   (scenario, range) = (random_town(seed), each(1000, 4000))
-  expected = plain.run(scenario, spare + 1, max_delay: 0, (edit phones, now) => {
+  expected = plain.run(scenario, capacity, max_delay: 0, (edit phones, now) => {
     plain.post_due(edit phones, scenario, now, _ => {})
     meet(edit phones, range)
   })
 
-  expect_run(scenario, spare + 1, Conditions { range, seed }, expected)
+  expect_run(scenario, capacity, Conditions { range, seed }, expected)
 }
 
 // The same seed loses and delays the same messages, since they're sent in the same order.
 test "on a poor radio, every message that gets through is passed on, however late" (
   seed: Int,
-  max_delay: Small,
-  spare: Small,
+  max_delay: ShortDelay,
+  capacity: SmallCapacity,
 ) {
   scenario = random_town(seed)
-  conditions = Conditions { range: 3000, loss: 20, max_delay, seed }
-  expected = plain.run_on_radio(scenario, spare + 1, conditions, _ => {}, (_, _) => {})
-  expect_run(scenario, spare + 1, conditions, expected)
+  conditions = Conditions { range: town_range, loss: 20, max_delay, seed }
+  expected = plain.run_on_radio(scenario, capacity, conditions, _ => {}, (_, _) => {})
+  expect_run(scenario, capacity, conditions, expected)
 }

@@ -4,6 +4,7 @@ import ./geometry { Point }
 import ./input { clock_text }
 import ./notice { NoticeId, Version }
 import ./postings { Posting }
+import ./radio { Conditions, Percent }
 import ./simulation { Scenario }
 import ./streets
 import ./walks { Walk }
@@ -30,6 +31,19 @@ pub fn on_the_road(walks_text: Str, notices_text: Str) -> Scenario {
     street west cafe museum east
     """
   scenario_of(road, walks_text, notices_text)
+}
+
+// In centimeters. It's less than a block of a random town, so people there meet and part.
+pub const town_range = 3000
+
+pub type ShortDelay = Int where 0 <= it <= 3
+pub type SmallCapacity = Int where 1 <= it <= 4
+
+// All that a random test draws for one run. The seed is for both the town and the radio.
+pub data Trial { seed: Int, loss: Percent, max_delay: ShortDelay, capacity: SmallCapacity }
+
+pub fn conditions_of(trial: Trial) -> Conditions {
+  Conditions { range: town_range, loss: trial.loss, max_delay: trial.max_delay, seed: trial.seed }
 }
 
 // Nine corners, 40 m apart, with walkers who wander among them and post overlapping notices. About

@@ -1,7 +1,7 @@
 import ../plain
 import ../radio { Conditions }
 import ../samples { at, beacon_of, sample, urgent, version_of }
-import ../towns { are_within, random_town, restless_town }
+import ../towns { are_within, random_town, restless_town, town_range }
 
 test "of two receivers, the one who's arriving gets the copy before the one who's leaving" {
   var phone = phone_with([sample(1)])
@@ -174,7 +174,7 @@ fn narrow(edit left: List<PlainCopy>, is_preferred: fn(PlainCopy) -> Bool) {
 test "every phone chooses among its copies in the order that README.md gives" (seed: Int) {
   scenario = if each(false, true) { restless_town(seed) } else { random_town(seed) }
   delay = each(0, 1, 4)
-  conditions = Conditions { range: 3000, loss: 30, max_delay: delay, seed }
+  conditions = Conditions { range: town_range, loss: 30, max_delay: delay, seed }
   var last_sent = Map<(PhoneId, PhoneId, NoticeId, Int), Int>()
   _ = plain.run_on_radio(
     scenario,
