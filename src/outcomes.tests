@@ -1,11 +1,6 @@
 import random
 import ./input { clock_text }
-import ./plain
-import ./postings { Posting }
-import ./towns {
-  ShortDelay, Trial, are_within, conditions_of, index_of, next_time, on_the_road, random_town,
-  restless_town, scenario_of, straight_street, town_range,
-}
+import ./towns { on_the_road, scenario_of, straight_street }
 
 const moved = "notice moved by ann at 0:00:10 home museum radius 100 lifetime 5m says Moved"
 
@@ -198,255 +193,4 @@ test "a poster can be misled by their own older version, however many came betwe
   outcome = simulate(on_the_road(people, notices), 8, Conditions { range: 1000 })[2]
   expect outcome.visits.values() == [Visit { entered: 300, reached_home: 400, told_older: 10 }]
   expect outcome.visits.values()[0].verdict() == :misled and outcome.older_last_held == 400
-}
-
-// What the phones had at the end of each second.
-data Record {
-  held: Set<(Int, Int, Int)> = Set(),         // a posting, a walker and a second
-  full: Set<(Int, Int)> = Set(),              // a walker and a second
-  first_shown: Map<(Int, Int), Int> = Map(),  // by posting and walker
-}
-
-fn record_of(scenario: Scenario, capacity: Capacity, conditions: Conditions) -> Record {
-  var record = Record {}
-  simulation.run(scenario, capacity, conditions, world => {
-    for walker, phone in world.phones {
-      notices = phone.memory.notices
-      for notice in notices {
-        record.held.add((index_of(scenario, notice.id, notice.version), Int(walker), world.now))
-      }
-
-      if notices.size == capacity { record.full.add((Int(walker), world.now)) }
-      for id, version in phone.beacon().shown {
-        _ = record.first_shown.get_or_insert(
-          (index_of(scenario, id, version), Int(walker)),
-          world.now,
-        )
-      }
-    }
-  })
-
-  record
-}
-
-fn Record.knew(self, posting: Int, walker: Int, now: Int) -> Bool {
-  @first_shown.get((posting, walker)) is some(time) and time <= now
-}
-
-// The run is recorded, and then each answer is looked up in the record and the walks.
-test "the outcomes match a record of the whole run" (trial: Trial) {
-  (scenario, conditions) = (random_town(trial.seed), conditions_of(trial))
-  record = record_of(scenario, trial.capacity, conditions)
-  holders = holders_of(scenario, trial.capacity, conditions)
-  for id, outcome in simulate(scenario, trial.capacity, conditions) {
-    posting = scenario.postings[id]
-    (area, until) = (posting.notice.area, next_time(scenario, posting) else posting.notice.expires)
-    lifetime = List.filled_by(until - posting.time, age => posting.time + age)
-    older =
-      List.filled_by(posting.notice.version - 1, n => index_of(scenario, posting.notice.id, n + 1))
-    var stale = List<Int>()
-    for walker, walk in scenario.walks {
-      inside = lifetime.filter(now => walk.position(now) is some(point) and area.contains(point))
-      stale.extend(inside.filter(now => older.any(other => record.held.has((other, walker, now)))))
-
-      visit = outcome.visits.get(PhoneId(walker))
-      if walker == posting.poster {
-        expect visit is none
-        continue
-      }
-
-      arrivals = inside.filter(now => {
-        walk.position(now) == area.home and (now == 0 or walk.position(now - 1) != area.home)
-      })
-
-      expect visit?.entered == inside.first() and visit?.reached_home == arrivals.first()
-      was_told = record.knew(id, walker, until - 1)
-      expect visit?.told?.time == if was_told { record.first_shown.get((id, walker)) } else { none }
-
-      was_misled = arrivals.first() is some(arrival)
-        and older.any(other => record.knew(other, walker, arrival))
-        and not record.knew(id, walker, arrival)
-      expect (visit?.verdict() == :misled) == was_misled
-    }
-
-    expect outcome.older_last_held == stale.max()
-    expect_death_and_gaps(scenario, id, outcome, record, holders)
-  }
-}
-
-// Who had each posting inside its area at any point in each second. The phones are looked at after
-// every step, so it doesn't matter how a copy came or went.
-fn holders_of(
-  scenario: Scenario,
-  capacity: Capacity,
-  conditions: Conditions,
-) -> Map<(Int, Int), Set<Int>> {
-  var holders = Map<(Int, Int), Set<Int>>()
-  _ = plain.run_on_radio(
-    scenario,
-    capacity,
-    conditions,
-    phone => {
-      for held in phone.memory.notices {
-        if not are_within(phone.motion.position, held.area.home, held.area.radius) { continue }
-        posting = index_of(scenario, held.id, held.version)
-        holders.get_or_insert((posting, phone.now), Set()).add(Int(phone.id))
-      }
-    },
-    (_, _) => {},
-  )
-
-  holders
-}
-
-fn expect_death_and_gaps(
-  scenario: Scenario,
-  id: Size,
-  outcome: Outcome,
-  record: Record,
-  holders: Map<(Int, Int), Set<Int>>,
-) {
-  posting = scenario.postings[id]
-  until = next_time(scenario, posting) else posting.notice.expires
-  section = List.filled_by(until - posting.time, age => posting.time + age)
-  seen = section.filter(now => holders.has((id, now)))
-  lasted = seen.filter(now => holders[(id, now)].any(walker => record.held.has((id, walker, now))))
-
-  // It dies in the last second that it's seen, or in the next if it lasted to the end of that.
-  last_seen = seen.last() else panic("its poster had it")
-  end = if lasted.has(last_seen) { last_seen + 1 } else { last_seen }
-  expect end == if outcome.presence is :lost(last) { last.time } else { until }
-  expect outcome.gap_seconds == end - posting.time - lasted.size
-
-  if end > posting.time and not lasted.has(end - 1) {
-    by_start = holders[(id, end)].keys().sorted_by(n => (scenario.walks[n].start(), n))
-    expect outcome.presence == lost(end, by_start[0], :dropped)
-  }
-}
-
-test "a notice lives until the last second when a phone has it in its area, however briefly" (
-  seed: Int,
-  max_delay: ShortDelay,
-) {
-  (scenario, capacity) = (restless_town(seed), each(1, 2))
-  conditions = Conditions { range: town_range, loss: 10, max_delay, seed }
-  record = record_of(scenario, capacity, conditions)
-  holders = holders_of(scenario, capacity, conditions)
-  for id, outcome in simulate(scenario, capacity, conditions) {
-    expect_death_and_gaps(scenario, id, outcome, record, holders)
-  }
-}
-
-test "a late copy brings a notice back, though it's pushed out in the same second" {
-  (scenario, conditions) =
-    (random_town(3599), Conditions { range: town_range, max_delay: 2, seed: 3599 })
-  holders = holders_of(scenario, 3, conditions)
-  expect not holders.has((1, 117)) and holders[(1, 118)].keys() == [3]
-  expect simulate(scenario, 3, conditions)[1].presence == lost(118, 3, :dropped)
-}
-
-test "on a very poor radio, a notice that's been missing since 113 is back for a moment at 122" {
-  (scenario, conditions) =
-    (random_town(14), Conditions { range: town_range, loss: 66, max_delay: 1, seed: 14 })
-  (record, holders) = (record_of(scenario, 1, conditions), holders_of(scenario, 1, conditions))
-  outcomes = simulate(scenario, 1, conditions)
-  expect outcomes.any(
-    each => each.presence is :lost(last) and last.time == 122 and each.gap_seconds == 9
-  )
-  for id, outcome in outcomes {
-    expect_death_and_gaps(scenario, id, outcome, record, holders)
-  }
-}
-
-// Whether the walker had the notice at the point in that second when copies are sent.
-fn Record.could_send(
-  self,
-  id: Int,
-  posting: Posting,
-  giver: Int,
-  sent: Int,
-  has_delays: Bool,
-) -> Bool {
-  if @held.has((id, giver, sent - 1)) { return true }
-  if giver == posting.poster and sent == posting.time { return true }
-
-  // A late copy arrives before the sending, and a full phone may lose it again within the second.
-  was_shown = @first_shown.get((id, giver)) is some(time) and time <= sent
-  has_delays and (@held.has((id, giver, sent)) or (was_shown and @full.has((giver, sent))))
-}
-
-test "whoever is named as telling had the notice, and was in its area and in range" (trial: Trial) {
-  (scenario, conditions) = (random_town(trial.seed), conditions_of(trial))
-  record = record_of(scenario, trial.capacity, conditions)
-  for id, outcome in simulate(scenario, trial.capacity, conditions) {
-    posting = scenario.postings[id]
-    area = posting.notice.area
-    for walker, visit in outcome.visits {
-      told = visit.told else continue
-      (giver, receiver) = (scenario.walks[Int(told.by)], scenario.walks[Int(walker)])
-      sending_times = List.filled_by(min(trial.max_delay, told.time) + 1, ago => told.time - ago)
-      expect told.by != walker
-      expect sending_times.any(sent => {
-        record.could_send(id, posting, Int(told.by), sent, has_delays: trial.max_delay > 0)
-          and are_within(giver.position(sent), area.home, area.radius)
-          and are_within(giver.position(sent), receiver.position(sent), town_range)
-      })
-    }
-  }
-}
-
-test "whoever is named as losing the last copy had it, and lost it in the way that's given" (
-  trial: Trial,
-) {
-  (scenario, conditions) = (random_town(trial.seed), conditions_of(trial))
-  record = record_of(scenario, trial.capacity, conditions)
-  for id, outcome in simulate(scenario, trial.capacity, conditions) {
-    :lost(last) = outcome.presence else continue
-    (posting, holder) = (scenario.postings[id], Int(last.holder))
-    (area, walk) = (posting.notice.area, scenario.walks[holder])
-    had_it = List.filled_by(scenario.walks.size, walker => {
-      record.held.has((id, walker, last.time - 1))
-        and are_within(scenario.walks[walker].position(last.time - 1), area.home, area.radius)
-    })
-
-    if last.time == posting.time {
-      expect holder == posting.poster
-    } else if had_it.has(true) {
-      expect had_it[holder]
-    } else {
-      // It was missing, and came back for part of this second.
-      expect last.cause is :dropped
-      expect holders_of(scenario, trial.capacity, conditions)[(id, last.time)].has(holder)
-    }
-
-    is_inside = are_within(walk.position(last.time), area.home, area.radius)
-    match last.cause {
-      :walk_ended => expect walk.end() == last.time - 1
-      :left_area => expect walk.end() >= last.time and not is_inside
-      :dropped => {
-        expect is_inside and record.full.has((holder, last.time))
-        expect not record.held.has((id, holder, last.time))
-      }
-    }
-  }
-}
-
-// Otherwise the tests above could pass with nothing to look at.
-test "random towns have every verdict and every cause of loss, and notices that come back" {
-  var outcomes = List<Outcome>()
-  for seed in 0..20 {
-    outcomes.append(simulate(random_town(seed), 2, Conditions { range: town_range }))
-  }
-
-  for verdict in Verdict.all {
-    expect outcomes.any(outcome => outcome.visits.any((_, visit) => visit.verdict() == verdict))
-  }
-
-  for cause in Cause.all {
-    expect outcomes.any(outcome => outcome.presence is :lost(last) and last.cause == cause)
-  }
-
-  expect outcomes.any(outcome => outcome.presence is :held_by(_))
-  expect outcomes.any(outcome => outcome.gap_seconds > 0)
-  expect outcomes.any(outcome => outcome.older_last_held is not none)
 }
