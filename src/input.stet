@@ -27,7 +27,7 @@ pub fn coordinate(word: Str) -> Coordinate {
   fail invalid("expected meters from -10000000 to 10000000, with at most two decimals, not {word}")
 }
 
-// Reads a radius or a range in meters, or a speed in meters a second.
+// Reads a radius in meters, or a speed in meters a second, and gives it in centimeters.
 pub fn positive_length(word: Str) -> Length {
   claim if succeeds { result >= 1 }
 

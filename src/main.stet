@@ -13,7 +13,7 @@ import ./simulation { Scenario }
 import ./streets
 import ./walks
 
-type Range = Meters where 0.01 <= it <= 10_000_000, "has to be from 0.01 to 10000000"
+type RangeInMeters = Meters where 0.01 <= it <= 10_000_000, "has to be from 0.01 to 10000000"
 
 // Simulates phones that keep notices alive around a place, and shows who was told in time and when
 // each notice died out.
@@ -21,11 +21,11 @@ data Options {
   map: cli.File,
   walks: cli.File,
   notices: cli.File,
-  range: Range = 20,       // how far a phone's radio reaches
-  capacity: Capacity = 8,  // how many notices a phone holds
-  loss: Percent = 10,      // how many messages are lost
-  delay: Second = 0,       // the longest that a message is held up
-  seed: Int = 1,           // chooses which messages are lost or held up
+  range: RangeInMeters = 20,  // how far a phone's radio reaches
+  capacity: Capacity = 8,     // how many notices a phone holds
+  loss: Percent = 10,         // how many messages are lost
+  delay: Second = 0,          // the longest that a message is held up
+  seed: Int = 1,              // chooses which messages are lost or held up
 }
 
 Options is cli.Cli {

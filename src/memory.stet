@@ -16,7 +16,7 @@ pub fn Memory.new(capacity: Capacity) -> Memory { Memory { capacity } }
 
 pub fn Memory.has(self, id: NoticeId) -> Bool { @notices.any(held => held.id == id) }
 
-pub fn Memory.version_of(self, id: NoticeId) -> Version? {
+pub fn Memory.held_version(self, id: NoticeId) -> Version? {
   claim match result {
     some(version) => any held in @notices { held.id == id and held.version == version }
     none => every held in @notices { held.id != id }

@@ -6,6 +6,7 @@ import ./notice { Notice, NoticeId, Second, Version }
 // still close by.
 const remembered_for = 30
 
+// Names both a phone and the walker who carries it.
 pub type PhoneId = distinct Int
 
 // Every phone broadcasts one of these each second.

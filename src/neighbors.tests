@@ -1,4 +1,4 @@
-import ./samples { beacon_of, sample, version_of }
+import ./samples { beacon_of, sample, with_version }
 
 test "only neighbors that hold a notice inside its area make it less scarce" {
   var neighbors = Neighbors.new()
@@ -41,12 +41,12 @@ test "a version's holders are those who hold it or a later one" {
     neighbors.hear(beacon_of(version, held: [7], version: version), 0)
   }
 
-  expect [1, 2, 3, 4].map(version => neighbors.holders(version_of(sample(7), version)))
+  expect [1, 2, 3, 4].map(version => neighbors.holders(with_version(sample(7), version)))
     == [3, 2, 1, 0]
 }
 
 test "a phone always wants a newer version than it was told, and never an older one" {
   var beacon = Beacon { ..beacon_of(1, held: [7], version: 2).value, has_room: each(false, true) }
   if each(false, true) { beacon.held.clear() }
-  expect beacon.wants(version_of(sample(7), each(3, 9))) and not beacon.wants(sample(7))
+  expect beacon.wants(with_version(sample(7), each(3, 9))) and not beacon.wants(sample(7))
 }

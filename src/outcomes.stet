@@ -57,7 +57,7 @@ pub data Outcome {
 // Runs the scenario, and returns an outcome for each of its postings.
 pub fn simulate(scenario: Scenario, capacity: Capacity, conditions: Conditions) -> List<Outcome> {
   var watcher = Watcher {
-    outcomes: scenario.postings.map(each => Outcome { presence: :held_by(PhoneId(each.poster)) }),
+    outcomes: scenario.postings.map(each => Outcome { presence: :held_by(each.poster) }),
   }
 
   simulation.run(scenario, capacity, conditions, world => {
@@ -81,7 +81,7 @@ data LiveNotice {
 fn Watcher.note_posting(edit self, index: Size, posting: Posting) {
   edit live = @live.get_or_insert(posting.notice.id, LiveNotice { latest: index })
   live.latest = index
-  _ = live.first_told.get_or_insert(PhoneId(posting.poster), posting.time)
+  _ = live.first_told.get_or_insert(posting.poster, posting.time)
 }
 
 fn Watcher.observe_areas(edit self, scenario: Scenario, world: World) {
@@ -204,7 +204,7 @@ fn Outcome.survey(self, posting: Posting, world: World) -> Survey {
     }
 
     if not notice.area.contains(phone.motion.position) { continue }
-    if Int(walker) != posting.poster and not @visits.has(walker) { found.newcomers.push(walker) }
+    if walker != posting.poster and not @visits.has(walker) { found.newcomers.push(walker) }
     found.look_for_copies(notice, walker, phone)
   }
 
@@ -213,7 +213,7 @@ fn Outcome.survey(self, posting: Posting, world: World) -> Survey {
 
 fn Survey.look_for_copies(edit self, notice: Notice, walker: PhoneId, phone: Phone) {
   // A phone has only one version, so that one settles both questions.
-  held = phone.memory.version_of(notice.id)
+  held = phone.memory.held_version(notice.id)
   if @holder is none and held == notice.version { @holder = walker }
   if held is some(version) and version < notice.version { @has_older = true }
 
@@ -301,7 +301,7 @@ spec fn holds_older(phone: Phone, notice: Notice) -> Bool {
 }
 
 spec fn is_visiting(person: PhoneId, posting: Posting, world: World) -> Bool {
-  Int(person) != posting.poster
+  person != posting.poster
     and world.phones.get(person) is some(its)
     and posting.notice.area.contains(its.motion.position)
 }

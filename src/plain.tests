@@ -77,8 +77,8 @@ pub fn post_due(
 ) {
   for posting in scenario.postings {
     if posting.time != now { continue }
-    phones[PhoneId(posting.poster)].post(posting.notice)
-    watch(phones[PhoneId(posting.poster)])
+    phones[posting.poster].post(posting.notice)
+    watch(phones[posting.poster])
   }
 }
 

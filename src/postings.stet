@@ -1,6 +1,7 @@
 // Who posts each version of each notice, and when.
 import ./geometry { Area }
 import ./input { invalid }
+import ./neighbors { PhoneId }
 import ./notice { Notice, NoticeId, Second }
 import ./streets { StreetMap }
 import ./walks { Walk }
@@ -8,7 +9,7 @@ import ./walks { Walk }
 pub data Posting {
   name: Text,
   home_name: Text,
-  poster: Size,  // an index into the walks
+  poster: PhoneId,
   time: Second,
   notice: Notice,
   replaced: Second? = none,  // when the next version is posted
@@ -128,7 +129,7 @@ fn Posting.followed_by(self, change: Change, walks: [Walk]) -> Posting {
   }
 }
 
-fn find_poster(walks: [Walk], name: Str, time: Second, area: Area) -> Size {
+fn find_poster(walks: [Walk], name: Str, time: Second, area: Area) -> PhoneId {
   index =
     walks.find_where(walk => walk.name == name) else fail invalid("there's no walker called {name}")
   position = walks[index].position(time)
@@ -137,5 +138,5 @@ fn find_poster(walks: [Walk], name: Str, time: Second, area: Area) -> Size {
     fail invalid("{name} is outside the notice's area at {input.clock_text(time)}")
   }
 
-  index
+  PhoneId(index)
 }

@@ -14,7 +14,7 @@ test "a notice expires a lifetime after it's posted" {
   area = Area { home: at(0), radius: 6000 }
   notice = Notice { id: NoticeId(0), area, expires: 36_060, text: "Use door #2." }
   expect postings_of(moved)
-    == [Posting { name: "moved", home_name: "museum", poster: 1, time: 32_460, notice }]
+    == [Posting { name: "moved", home_name: "museum", poster: PhoneId(1), time: 32_460, notice }]
 }
 
 test "a notice that couldn't be posted is a mistake" {

@@ -4,10 +4,15 @@ import ./geometry { Length, Point }
 import ./neighbors { Beacon, PhoneId }
 import ./notice { Notice, Second }
 
-pub type Range = Length where it >= 1
+pub type RangeInCentimeters = Length where it >= 1
 pub type Percent = Int where 0 <= it <= 100
 
-pub data Conditions { range: Range, loss: Percent = 0, max_delay: Second = 0, seed: Int = 0 }
+pub data Conditions {
+  range: RangeInCentimeters,
+  loss: Percent = 0,
+  max_delay: Second = 0,
+  seed: Int = 0,
+}
 
 pub type Message = beacon(Frozen<Beacon>) | notice(Notice)
 pub data Delivery { from: PhoneId, to: PhoneId, message: Message }

@@ -120,7 +120,7 @@ fn Run.expect_true_visits(self) {
     (home, older) = (posting.notice.area.home, @older_versions(posting))
     for person in @people {
       visit = @outcomes[index].visits.get(person.id)
-      if Int(person.id) == posting.poster {
+      if person.id == posting.poster {
         expect visit is none
         continue
       }
@@ -178,7 +178,7 @@ fn Run.expect_true_last_holders(self) {
     :lost(last) = @outcomes[index].presence else continue
     named = @people[Int(last.holder)]
     if last.time == posting.time {
-      expect Int(named.id) == posting.poster
+      expect named.id == posting.poster
     } else if @people.any(person => person.ended_inside_with(posting, last.time - 1)) {
       expect named.ended_inside_with(posting, last.time - 1)
     } else {
@@ -265,7 +265,7 @@ test "a notice is back for a moment if its holder updates another as they carry 
 // Whether they had the version at the point in that second when copies are sent.
 fn Person.could_send(self, posting: Posting, sent: Int, has_delays: Bool) -> Bool {
   if @ended_with(posting, sent - 1) { return true }
-  if Int(@id) == posting.poster and sent == posting.time { return true }
+  if @id == posting.poster and sent == posting.time { return true }
 
   // A late copy arrives before the sending, and a full phone may lose it again within the second.
   has_delays and (@ended_with(posting, sent) or (@knew(posting, sent) and @ended_full(sent)))

@@ -20,7 +20,7 @@ pub fn text(scenario: Scenario, outcomes: [Outcome]) -> Text {
 }
 
 fn section(scenario: Scenario, posting: Posting, outcome: Outcome) -> Text {
-  poster = scenario.walks[posting.poster].name
+  poster = name_of(scenario, posting.poster)
   posted = if posting.notice.is_urgent { "Posted as urgent" } else { "Posted" }
   var lines: List<Text> = [
     heading(posting),

@@ -124,7 +124,7 @@ test "the outcomes of a random town can be read back from its report" (seed: Int
 
     expect report.contains("{posting.name}{title}\nPosted {lines[0]}\n")
     how = if posting.notice.is_urgent { "as urgent by" } else { "by" }
-    expect lines[0].starts_with("{how} w{posting.poster} at {clock_text(posting.time)},")
+    expect lines[0].starts_with("{how} w{Int(posting.poster)} at {clock_text(posting.time)},")
 
     gaps = lines.filter(line => line.starts_with("Missing"))
     expect gaps.size == min(outcome.gap_seconds, 1)

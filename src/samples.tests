@@ -10,7 +10,7 @@ pub fn sample(id: Int, home: Int = 0, radius: Int = 100, expires: Second = 1000)
   Notice { id: NoticeId(id), area, expires, text: "notice {id}" }
 }
 
-pub fn version_of(notice: Notice, version: Version) -> Notice {
+pub fn with_version(notice: Notice, version: Version) -> Notice {
   Notice { ..notice, version, text: "version {version}" }
 }
 

@@ -85,7 +85,7 @@ fn World.move_walkers(edit self, walks: [Walk]) {
 fn World.post_notices(edit self, postings: [Posting]) {
   while @coming_postings.last() is some(index) and postings[index].time == @now {
     posting = postings[index]
-    edit phone = @phones.get(PhoneId(posting.poster)) else panic("a poster is out walking")
+    edit phone = @phones.get(posting.poster) else panic("a poster is out walking")
 
     // allow(slow-guard): It runs once for each posting, over one phone's memory.
     phone.post(posting.notice)

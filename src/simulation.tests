@@ -112,7 +112,7 @@ test "no phone goes back, or loses a notice by a swap, however late messages arr
   var latest = Map<(PhoneId, NoticeId), Int>(), before = Map<PhoneId, List<NoticeId>>()
   run(scenario, capacity, conditions, world => {
     posts = world.posted.map(index => scenario.postings[index])
-    news = posts.map(post => (PhoneId(post.poster), post.notice.id, post.notice.version))
+    news = posts.map(post => (post.poster, post.notice.id, post.notice.version))
       + world.told.map(telling => (telling.to, telling.notice, telling.version))
     for (walker, notice, version) in news {
       expect version > (latest.get((walker, notice)) else 0)
@@ -145,7 +145,7 @@ test "in its area, no ordinary copy crowds out an urgent notice, however late me
   run(scenario, capacity, conditions, world => {
     for id, phone in world.phones {
       // What the owner posts may push out anything, but that comes before the second's copies.
-      has_posted = world.posted.any(index => scenario.postings[index].poster == Int(id))
+      has_posted = world.posted.any(index => scenario.postings[index].poster == id)
       var to_keep = world.told.filter(telling => telling.to == id).map(telling => telling.notice)
       if not has_posted { to_keep += before.get_or_insert(id, []) }
 

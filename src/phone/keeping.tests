@@ -1,4 +1,4 @@
-import ../samples { at, beacon_of, ids, sample, urgent, version_of }
+import ../samples { at, beacon_of, ids, sample, urgent, with_version }
 
 test "a notice is news once" {
   var phone = phone_with([])
@@ -88,7 +88,7 @@ test "a newer version takes the older one's place, and costs no other notice" {
   others = (sample(1), sample(3, radius: 5))
   var phone = phone_with([others.0, sample(2), others.1], capacity: each(3, 4))
   phone.tick(at(6))
-  newer = version_of(sample(2), each(2, 5))
+  newer = with_version(sample(2), each(2, 5))
   phone.hear(beacon_of(5, held: [2], version: newer.version))
   if each(false, true) { phone.post(newer) } else { expect phone.receive(newer) == :news }
   expect phone.memory.notices == [others.0, newer, others.1]
@@ -97,22 +97,22 @@ test "a newer version takes the older one's place, and costs no other notice" {
 
 test "a full phone that holds no version only keeps a newer one if it's worth more" {
   var phone = phone_with([sample(1), sample(2)], capacity: 1)
-  expect phone.receive(version_of(sample(1), 2)) == :news
+  expect phone.receive(with_version(sample(1), 2)) == :news
   expect phone.memory.notices == [sample(2)]
 
   phone.hear(beacon_of(5, held: [2]))
-  expect phone.receive(version_of(sample(1), 3)) == :news
-  expect phone.memory.notices == [version_of(sample(1), 3)]
+  expect phone.receive(with_version(sample(1), 3)) == :news
+  expect phone.memory.notices == [with_version(sample(1), 3)]
 }
 
 test "a late copy of an older version is refused" {
-  var phone = phone_with([version_of(sample(1), 3)])
-  expect phone.receive(version_of(sample(1), each(1, 2))) == :refused
-  expect phone.memory.notices == [version_of(sample(1), 3)]
+  var phone = phone_with([with_version(sample(1), 3)])
+  expect phone.receive(with_version(sample(1), each(1, 2))) == :refused
+  expect phone.memory.notices == [with_version(sample(1), 3)]
 }
 
 test "a phone that dropped a version takes it back, but never an older one" {
-  newer = version_of(sample(1), 2)
+  newer = with_version(sample(1), 2)
   var phone = phone_with([newer, sample(2, expires: 1)], capacity: 1)
   phone.tick(at(0))
   expect not phone.beacon().wants(sample(1)) and phone.receive(sample(1)) == :refused
@@ -122,8 +122,8 @@ test "a phone that dropped a version takes it back, but never an older one" {
 }
 
 test "a second copy that claims an earlier expiry doesn't let an older version back in" {
-  var phone = phone_with([version_of(sample(1), 2)])
-  _ = phone.receive(version_of(sample(1, expires: 1), 2))
+  var phone = phone_with([with_version(sample(1), 2)])
+  _ = phone.receive(with_version(sample(1, expires: 1), 2))
   phone.tick(at(0))
   expect phone.receive(sample(1)) == :refused
 }

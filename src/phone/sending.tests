@@ -1,6 +1,6 @@
 import ../plain
 import ../radio { Conditions }
-import ../samples { at, beacon_of, sample, urgent, version_of }
+import ../samples { at, beacon_of, sample, urgent, with_version }
 import ../towns { are_within, random_town, restless_town, town_range }
 
 test "of two receivers, the one who's arriving gets the copy before the one who's leaving" {
@@ -90,7 +90,7 @@ test "holders spread over a walking party as well as over a standing crowd" (lea
 }
 
 test "when two versions meet on full phones, only the newer is handed on" {
-  newer = version_of(sample(1), 2)
+  newer = with_version(sample(1), 2)
   var ahead = phone_with([newer], capacity: 1), behind = phone_with([sample(1)], capacity: 1, id: 5)
   ahead.hear(Frozen.of(behind.beacon()))
   behind.hear(Frozen.of(ahead.beacon()))
@@ -127,8 +127,8 @@ test "a copy is on its way for twice the delay, and is only sent again sooner if
 test "an update isn't held back by an older version that's on its way" {
   var phone = phone_with([sample(1), sample(2)], max_delay: 5)
   expect send_next(edit phone) == sample(1)
-  phone.post(version_of(sample(1), 2))
-  expect send_next(edit phone) == version_of(sample(1), 2)
+  phone.post(with_version(sample(1), 2))
+  expect send_next(edit phone) == with_version(sample(1), 2)
 }
 
 // The rest is a plain model of the choice. Its helpers are its own, so that a slip in the phone's
