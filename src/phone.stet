@@ -7,7 +7,7 @@ import splitmix
 import ./geometry { Motion, Point, Stay }
 import ./memory { Capacity, Memory, Rank, drops_left_areas_first }
 import ./neighbors { Beacon, Neighbors, PhoneId }
-import ./notice { Notice, NoticeId, Second, Version, Worth, share }
+import ./notice { Notice, NoticeId, Second, Version, Worth, scarcity_and_stay_add_worth, share }
 import ./outbox { Outbox, copy_id }
 
 pub type Phone {

@@ -220,8 +220,19 @@ spec fn Phone.is_needed_as_much(self, held: Notice, offered: Notice) -> Bool {
     and held.expires >= offered.expires
 }
 
+// This carries the general rule about a copy's worth over to two notices on one phone.
 proof fn need_adds_worth(phone: Phone, held: Notice, offered: Notice) {
   claim if phone.is_needed_as_much(held, offered) {
     phone.worth_to_self(held) >= phone.worth_to_self(offered)
+  }
+
+  // The one that's held has at least as long a useful stay, and no more holders.
+  if phone.is_needed_as_much(held, offered) {
+    scarcity_and_stay_add_worth(
+      stay: offered.useful_stay(phone.motion, phone.now),
+      longer: held.useful_stay(phone.motion, phone.now),
+      holders: phone.neighbors.holders(offered),
+      fewer: phone.neighbors.holders(held),
+    )
   }
 }
