@@ -105,13 +105,7 @@ fn Phone.candidates(self, contacts: [Frozen<Beacon>]) -> List<Candidate> {
   claim every index in 0..@memory.notices.size { @leaves_out_nobody(result, index, contacts) }
 
   var found = List<Candidate>()
-  for slot in 0..@memory.notices.size {
-    invariant every each in found { @is_possible(each, contacts) }
-    invariant every index in 0..slot { @leaves_out_nobody(found, index, contacts) }
-
-    @add_candidates(edit found, slot, contacts)
-  }
-
+  for slot in 0..@memory.notices.size { @add_candidates(edit found, slot, contacts) }
   found
 }
 
