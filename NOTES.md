@@ -75,7 +75,5 @@ These are the ones that neither SPEC.md nor README.md gives.
   about older versions only goes by the end of each second.
 - Of the last holders who lose a notice in the same second, the one who set out first is named, with
   their cause. One who leaves the area and drops the notice in the same second has carried it out.
-- A late copy that a full phone turns down tells its owner, but was never held. So with `--delay`,
-  someone can be told of a notice after it has died.
 - A notice's text is printed with single spaces, and with U+FFFD for each control character or
   direction mark.

@@ -1,8 +1,12 @@
 # Notices That Stay Put
 
-Passing phones keep a notice alive around the place it concerns, with no server, by handing it from
-people leaving to people arriving. This command simulates that. Given a street map, walks and
-notices, it shows who was told in time and when each notice died out.
+Passing phones can keep a notice alive around the place it concerns, with no server, by handing it
+from people leaving to people arriving. A tourist with no mobile data could then still learn that a
+museum's entrance has moved. This command simulates that. Given a street map, walks and notices, it
+shows who was told in time and when each notice died out.
+
+## Running it
+These commands build the program, and run it on the example town:
 
     stet build
     tmp/main example/town.map example/morning.walks example/morning.notices
@@ -26,9 +30,9 @@ The report has a section for each notice. This is the first:
     hana      10:22:31  -         -         10:25:12       never told
     ivo       10:31:16  -         -         10:33:29       never told
 
-A walker is in time unless they reached the notice's home point before they were told. Only
-the exact point counts, so **nobody is late for a home that their walk only passes near.** A home
-belongs on a street, at the door.
+A walker is in time unless they reached the notice's home point before they were told.
+
+These options can follow the three files:
 
 | Option | Default | |
 |-|-|-|
@@ -104,10 +108,8 @@ withdrawals are as urgent as their notice, and it's a mistake to mark one.
 
     notice flood by guard at 10:00 home museum radius 100 lifetime 5m urgent says The cellar is flooded.
 
-A full phone would rather lose an ordinary notice than an urgent one, however scarce the ordinary
-one is. There are two exceptions: **a notice whose area it has left still goes first, even an urgent
-one,** and what its owner posts is always kept. Urgent copies are also sent before ordinary ones.
-Urgency doesn't change what phones ask for.
+Urgent copies are sent before ordinary ones, and a full phone would rather lose an ordinary notice
+than an urgent one, however scarce the ordinary one is. The next section has the exact order.
 
 In example/urgent.notices, the notice about the entrance competes with a shop's offer. With
 `--capacity 1` it would reach only 3 people in time if it were ordinary, but its section begins:
@@ -122,13 +124,18 @@ A phone (src/phone.stet) knows the time, its own position, what it hears and the
 delay. Each second, it:
 
 1. Drops the notices that have expired.
-2. Broadcasts a beacon, which says how it's moving, what it holds and whether it has room.
-3. Sends one copy to one neighbor who wants it, if both are in the notice's area.
-4. Accepts a copy that arrives if it's in the area and the notice is live. If it's full, it drops a
-   notice whose area it has left, or else the ordinary one that's worth least, or if all are urgent,
-   whichever is worth least. That may be the new one. Its owner is told either way.
+2. Broadcasts a beacon, which says how it's moving, what it holds and whether it has room. It has
+   room if it has a free place, or holds a notice whose area it has left.
+3. Sends one copy to one neighbor who wants it, if both are in the notice's area. A neighbor is a
+   phone whose beacon arrived in this second, unless it remembers a newer one from them.
+4. Accepts a copy that arrives if it's in the area and the notice is live. It tells its owner of
+   each version once, whether or not it keeps the copy.
 
-It chooses the copy to send in this order:
+A phone always wants a version that's news to its owner. It only wants back one that it gave up when
+it has room.
+
+### What it sends
+It chooses the copy to send in this order (src/phone/sending.stet):
 
 1. It sets aside copies that are on their way, unless all are. A copy is on its way if this phone
    last sent that version to that neighbor at most twice `--delay` seconds ago, lost or not. With no
@@ -137,131 +144,94 @@ It chooses the copy to send in this order:
 3. It picks the notice of the remaining copy that's worth most. In a tie, that's the notice that it
    has held longest, in any version.
 4. Among that notice's remaining receivers, all whose likely stay is at least nine tenths of the
-   longest count as tied. Each phone breaks that tie in a fixed order of its own.
-
-That spreads holders over a crowd, but they don't confer, so **holders can still pick the same
-receiver.**
+   longest count as tied. Each phone breaks that tie in a fixed order of its own, which spreads
+   holders over a crowd.
 
 A copy's worth is the receiver's likely stay in the area, divided by one more than the number of
 nearby holders. The stay assumes that they have kept their speed and heading since their beacon was
-sent. It counts from now, for at most ten minutes, or until the notice expires.
+sent. It counts from now, for at most ten minutes, or until the notice expires. The nearby holders
+are the phones heard in the last 30 seconds whose latest beacon had them in the area, holding that
+version or a later one.
+
+### What it keeps
+A phone always keeps what its owner posts, and keeps a copy if it has room (src/phone/keeping.stet).
+With no room, it only keeps a copy that's more urgent than one that it holds, or as urgent and worth
+more. Here, worth goes by its own likely stay.
+
+When a full phone keeps a notice, it drops another. **Notices whose areas it has left go first, even
+urgent ones.** Within those, and within the rest, ordinary ones go before urgent ones, then the one
+that's worth least, and then the first to expire.
 
 Versions, including withdrawals, travel and take room as notices do. A newer one takes the place of
 the older one that a phone holds, and nothing else is dropped. Once its owner has been told a
 version, a phone refuses older ones. Until then it goes on handing on what it has.
 
 ## What's proved and what's tested
-**Proved of every phone,** by its own position and clock, whatever it hears.
+`stet prove` checks the proofs, and `stet test --scripts` runs the tests.
 
-Area and lifetime:
-- It sends or accepts a copy only while it's inside the area and the lifetime hasn't ended. It sends
-  only to a phone whose beacon put it inside too.
-- It never holds an expired notice.
-- It sends exactly what it holds, and keeps exactly what it was given. So it never extends a
-  notice's lifetime, or changes its urgency.
+**SPEC.md's three rules are proved of every phone,** by its own position and clock:
+1. A notice is never copied outside its area or after its lifetime ends. A phone only sends or
+   accepts a live notice inside its area, and only sends to one whose beacon put it inside too.
+2. Handing a notice on never extends its lifetime. A phone sends exactly what it holds, keeps
+   exactly what it was given, and never holds an expired notice.
+3. A full phone drops notices whose areas it has left before any whose areas it's still in.
 
-Versions:
-- It never goes back. Once its owner has been told a version, it holds and sends no older one, and
-  refuses older copies without showing them.
-- A newer version that's posted or accepted takes the place of the one that it holds, and its other
-  notices stay as they were.
-- It tells its owner of each version that it accepts just once, even if it doesn't keep the copy.
+**These are proved too:**
+- A phone asks for, keeps, drops and swaps notices, and tells its owner, as "What each phone does"
+  describes. It never holds more than its capacity, and never goes back to an older version.
+- A phone sends a copy whenever it can, and chooses it by the four steps, apart from breaking ties.
+- An update or a withdrawal that's accepted has the area, the expiry and the urgency of the version
+  that it follows. It comes after that version and before the expiry, and never after a withdrawal.
+- In each second that a version's area is checked, everyone there but its poster is listed as a
+  visitor, and nobody else is added. The version counts as missing exactly when no phone there ends
+  the second with it, and an older one is noted exactly when a phone there does. It isn't said to
+  have been lost earlier if a phone there holds it, or dropped it in that second.
+- Whoever is named as losing the last copy had it at the check before, or dropped it in the area in
+  this second. The cause that's given fits where they are.
+- A visitor's result follows from when they were told this version, when they were first told an
+  older one, and when they reached the home point.
+- On each leg of a route, the walker reaches its places in order, never sooner than their speed
+  allows and less than a second later.
 
-Room. A phone has room if it has a free place, or holds a notice whose area it has left.
-- It never holds more than its capacity, or two copies or versions of a notice.
-- Apart from swapping versions, it drops a live notice only when it's full. Notices whose areas it
-  has left go first. After that, ordinary ones go before urgent ones, then the one that's worth
-  least, and then the first to expire.
-- When it accepts a copy of a notice that it doesn't hold, it keeps it if it has room. Otherwise it
-  keeps it just when it's more urgent than one that it holds, or as urgent and worth more.
-- A copy never pushes out another notice that at least matches it in all of these: urgency,
-  scarcity, time left, and the phone's likely stay in the area.
-- If it holds an ordinary notice, it never turns down an urgent copy for lack of room. **That only
-  covers copies that arrive:** a phone with no room doesn't ask for one that it gave up, even if
-  it's urgent.
-- While it's in an urgent notice's area, a copy only pushes that notice out if all that the phone
-  then holds is urgent. Its owner's own post can push it out, even an ordinary one.
+**Everything else is only tested:**
+- Tests cover the radio, and the loop that drives the phones. So it isn't proved that a phone is
+  given its true position and the radio's delay, or that what it sends arrives unchanged.
+- They cover reading the files, measuring streets, finding the way, joining a route's legs and
+  waits, and where a walker is in each second.
+- They cover breaking ties between notices, between receivers and between last holders.
+- They cover the rest of the report: which seconds are checked, the times behind each result, who
+  told whom, how long a notice was missing, and the text.
 
-Asking and sending:
-- Its beacon gives its true time, motion, notices and versions.
-- It always asks for a version that's news, and never for an older one. It asks for a version that
-  it gave up exactly when it has room.
-- If there's a copy that it may send to a neighbor who wants it, it sends one. A neighbor is a phone
-  whose beacon arrived in this second, unless that beacon is no newer than one that it remembers
-  from them.
-- It never repeats a copy that's on its way while it could send one that isn't. It notes each copy
-  that it sends, and forgets none that's still on its way.
-- It never sends an ordinary copy while it could send an urgent one that isn't on its way.
-- Of the copies that it doesn't set aside, it sends the notice of one that's worth most. The
-  receiver's likely stay is at least nine tenths of the longest among that notice's remaining ones.
-- A copy's worth and the likely stay are as described above. A copy is worth nothing to someone
-  whose heading has taken them off the map.
-- The nearby holders are the phones heard in the last 30 seconds whose latest beacon had them in the
-  area, holding that version or a later one.
+Many of these tests run random towns, with lost and late messages. They check the three rules
+against where the walkers really were, and compare the results with slow, plain models. Those in
+src/cases/ run the whole command on small files.
 
-These proofs stop at the phone, which trusts all that a copy or a beacon says. They don't show that
-it's given its true position and the radio's delay, that what it sends arrives unchanged, or that
-people walk on as predicted.
+A few things are checked as the program runs, such as that a version is posted inside its area and
+that only visitors are told it. A bug there, or an overflow or a bad index, stops the program, which
+isn't proved impossible.
 
-**Proved of each update or withdrawal** that's accepted from the file:
-- It has the area, the expiry and the urgency of the version that it follows, and the next number.
-- It comes after that version and before the expiry, and never follows a withdrawal.
+## Limits
+**In the report:**
+- Only the exact home point counts, so nobody is late for a home that their walk only passes near. A
+  home belongs on a street, at the door.
+- `misled` can understate the harm. Someone whom stale news keeps away from the home point shows as
+  "never told".
+- With `--delay`, someone can be told of a notice after it has died. A full phone that turns down a
+  late copy tells its owner, but never holds it.
 
-Finding that version in the file, checking the poster, and accepting every correct update or
-withdrawal are only tested.
+**In what phones do:**
+- A withdrawn urgent notice goes on crowding out ordinary ones until it expires.
+- A full phone can lose an urgent notice to an ordinary one, if its owner posts that or steps out of
+  the urgent one's area. It doesn't ask for it back until it has room.
+- Holders don't confer, so several can pick the same receiver.
+- A phone trusts all that a copy or a beacon says, and people may not walk on as it predicts.
 
-**Proved of the results behind the report,** in each second that a version's area is checked:
-- The version is counted as missing exactly when no phone in the area ends the second with that very
-  one.
-- If a phone in the area has it, or dropped it in that second, it isn't said to have been lost any
-  earlier. A phone notes just the notices that it drops for room.
-- An older version is noted as held exactly when a phone in the area ends the second with one.
-- Everyone there but the version's poster is listed as a visitor, from the first second that they're
-  found there. The check adds nobody else, takes nobody off, and marks nobody as told.
-- When the last copy is lost, the walker who's named had it at the check before. The cause given is
-  that their walk is over, or else that they're outside the area, or else that they dropped it. If
-  it was already missing, the loss only moves to someone who dropped it in the area in this second.
-
-It's also proved that a visitor's result (in time, too late, never told or misled) follows from
-three times: when they were told this version, when they were first told an older one, and when they
-reached the home point. Finding those times, who told them and how long a notice was missing is only
-tested. So are choosing whom to name of several last holders, and checking each version in just the
-seconds of its section.
-
-**Proved of each leg of a route** that's accepted, from one named place to the next: the walker
-reaches its places in order, never sooner than their speed allows and less than a second later,
-counting the distance already covered. Measuring streets, finding the way, carrying the distance
-between legs, starting afresh after a wait, and where the walker is in each second are only tested.
-
-**Also only tested:** the radio, the loop that drives the phones, reading the files, the report's
-text, how ties between notices are broken, and that ties between receivers are spread out. On random
-towns, with updates, withdrawals and urgent notices, tests check:
-- With lost and late messages, the spec's three rules against where the walkers really were, and
-  each outcome against a record of the whole run. That includes that whoever is named under "by" had
-  the notice and was in radio range, and who lost the last copy and how.
-- Each death and gap, against who held the version in its area after every move, post and message,
-  and that of several who drop it as it comes back, the one who set out first is named.
-- Each copy that a phone chooses, against the four steps above and a log of all that it has sent.
-- What every phone holds, and who is told by whom, second by second, against a plain loop over the
-  same phones. That's done with no radio, and again over the real one with losses and delays.
-- With delays of up to 40 seconds, that no phone goes back, or loses a notice by a swap, and that no
-  ordinary copy crowds an urgent notice out of a phone in its area.
-- That making every notice urgent gives the same outcomes as making none.
-- With delays and no loss, that beacons arrive in time.
-- That the printed report reads back as the outcomes.
-
-Other random tests check:
-- That each statement is read, with its line number, whatever mix of line endings a file has.
-- That the radio delivers each copy once, unchanged and from its sender.
-- That a straight street takes as long whichever places are drawn or named, and that a walker is on
-  their route, never ahead of their speed and at most a second behind it.
-- Each position and arrival on a walk with turns and waits, against a plain second-by-second one.
-- That just those who walk onto or over the home point reach it.
-
-**Checked as it runs:** a version is posted inside its area while it's live, by someone to whom it's
-news, and only a visitor is told the current version. A bug there, or an overflow or a bad index,
-stops the program, which isn't proved impossible.
-
-A city with 3,000 walkers and 100 notices takes about 6 seconds. Time grows with the square of how
-many phones are in range of each other: two minutes of 1,000 people on one spot takes about 20.
-Every second in which anyone is out is simulated, so a year of waiting takes about 4.
+**In time and memory:**
+- Many notices, or a very large map, make a run slow. A city of 900 places, with 3,000 walkers and
+  100 notices, takes about 6 seconds. It takes nearly a minute with 1,000 notices, and nearly two
+  with 250,000 corners.
+- Time grows with the square of how many phones are in range of each other. Two minutes of 1,000
+  people on one spot takes about 20 seconds.
+- In a crowd, `--delay` takes memory. Those 1,000 people need about 2.7 GB at `--delay 60`, against
+  140 MB with none.
+- Every second in which anyone is out is simulated, so a year of waiting takes about 5 seconds.
