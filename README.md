@@ -186,8 +186,8 @@ version, a phone refuses older ones. Until then it goes on handing on what it ha
   visitor, and nobody else is added. The version counts as missing exactly when no phone there ends
   the second with it, and an older one is noted exactly when a phone there does. It isn't said to
   have been lost earlier if a phone there holds it, or dropped it in that second.
-- Whoever is named as losing the last copy had it at the check before, or dropped it in the area in
-  this second. The cause that's given fits where they are.
+- Whoever is named as losing the last copy had it at the check before, if there was one, or dropped
+  it in the area in this second. The cause that's given fits where they are.
 - A visitor's result follows from when they were told this version, when they were first told an
   older one, and when they reached the home point.
 - On each leg of a route, the walker reaches its places in order, never sooner than their speed
